@@ -1,0 +1,62 @@
+// What the ecologist describes: the islands, the routes between them and the vole's biology.
+
+// These limits keep every offset in the world file within 62 bits.
+pub const max_islands = 1000
+pub type IslandId = Int where 0 <= it < max_islands  // An island's position in the plan.
+pub type Room = Int where 1 <= it <= 100_000
+pub type Season = Int where 0 <= it <= 100_000  // Season 0 is when the founders are released.
+
+pub type Meters = Int where 1 <= it <= 40_000_000
+pub type Percent = Int where 0 <= it <= 100
+pub type Name = Text where is_name(it)
+
+pub data Site { name: Name, room: Room, founders: Size } where founders <= room
+pub data Route { from: IslandId, to: IslandId, meters: Meters } where from != to
+pub data Neighbor { id: IslandId, meters: Meters }
+
+// README.md says what each of these means.
+pub data Biology {
+  survival: Percent = 80,
+  fertility: Percent = 60,
+  wanderlust: Percent = 20,
+  storms: Percent = 15,
+  range: Meters = 400,
+}
+
+pub data Plan {
+  seed: Int,
+  seasons: Season,
+  biology: Biology,
+  sites: List<Site>,
+  routes: List<Route>,
+}
+  where 1 <= sites.size <= max_islands
+    and routes.all(route => route.from < sites.size and route.to < sites.size)
+
+// A name has to be one word in a shell, and can't be taken for an option.
+pub fn is_name(text: Str) -> Bool {
+  not text.is_empty()
+    and not text.starts_with("-")
+    and text.chars.all(c => not c.is_space() and not c.is_unsafe_to_print())
+}
+
+pub fn Plan.name(self, id: IslandId) -> Str { @sites[id].name }
+pub fn Plan.find(self, name: Str) -> IslandId? { @sites.find_where(site => site.name == name) }
+
+// Returns the islands that share a route with this one, nearest first. A tie goes to the island
+// that comes first in the plan.
+pub fn Plan.neighbors(self, id: IslandId) -> List<Neighbor> {
+  var neighbors = List<Neighbor>()
+  for route in @routes {
+    if route.from == id {
+      neighbors.push(Neighbor { id: route.to, meters: route.meters })
+    }
+
+    if route.to == id {
+      neighbors.push(Neighbor { id: route.from, meters: route.meters })
+    }
+  }
+
+  neighbors.sort_by(neighbor => (neighbor.meters, neighbor.id))
+  neighbors
+}
