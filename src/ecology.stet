@@ -1,0 +1,181 @@
+// The population model: who dies, who is born, who leaves and who settles. It uses whole numbers
+// only, so that every machine gets the same answers.
+import random
+import ./plan { Biology, IslandId, Neighbor, Plan, Season, max_islands }
+
+// A vole's number is its birthplace and its serial there, so islands number their pups without
+// asking each other.
+pub data Vole { birthplace: IslandId, serial: Size, born: Season, is_female: Bool }
+pub data Migrant { vole: Vole, to: IslandId }
+
+// What happened on an island in one season, before any migrants arrived.
+pub data Ashore { died: List<Vole> = [], born: List<Vole> = [], left: List<Migrant> = [] }
+
+// What became of the migrants from one neighbor. Those that didn't settle are dead.
+pub data Landing {
+  settled: List<Vole> = [],
+  drowned: List<Vole> = [],
+  turned_away: List<Vole> = [],
+}
+
+pub type TimeOfYear = winter | spring | summer | autumn
+
+const lifespan = 8          // seasons
+const winter_survival = 85  // as a percentage of the survival in other seasons
+const storm_survival = 15   // likewise
+const smallest_litter = 2
+const largest_litter = 5
+
+// Season 1 is a spring.
+pub fn time_of_year(season: Season) -> TimeOfYear { TimeOfYear.all[season % 4] }
+
+// Each island has its own dice for each season, and for each landing in that season. So nothing
+// depends on the order in which the processes run, and a step that's repeated after a crash turns
+// out the same.
+fn dice(plan: Plan, id: IslandId, season: Season, sender: IslandId?) -> random.Rng {
+  purpose = sender else max_islands
+  random.stream(plan.seed, (season * max_islands + id) * (max_islands + 1) + purpose)
+}
+
+fn happens(edit rng: random.Rng, times: Int, out_of: Int) -> Bool { rng.below(out_of) < times }
+
+pub fn founders(plan: Plan, id: IslandId) -> List<Vole> {
+  List.filled_by(plan.sites[id].founders, index => {
+    Vole { birthplace: id, serial: index + 1, born: 0, is_female: index % 2 == 0 }
+  })
+}
+
+// Plays one season on an island: deaths, then births, then departures. `numbered` is how many voles
+// have been born there so far.
+pub fn live(
+  plan: Plan,
+  id: IslandId,
+  season: Season,
+  numbered: Size,
+  edit residents: List<Vole>,
+) -> Ashore {
+  var rng = dice(plan, id, season, none)
+  room = plan.sites[id].room
+  died = die(edit rng, plan.biology, season, edit residents)
+  pups = count_pups(edit rng, plan.biology, season, room, residents)
+  var born = List<Vole>()
+  for index in 0..pups {
+    is_female = happens(edit rng, 1, 2)
+    born.push(Vole { birthplace: id, serial: numbered + index + 1, born: season, is_female })
+  }
+
+  residents.extend(born)
+  left = leave(edit rng, plan.biology, room, plan.neighbors(id), edit residents)
+  Ashore { died, born, left }
+}
+
+// Removes the voles that don't survive the season, and returns them.
+fn die(
+  edit rng: random.Rng,
+  biology: Biology,
+  season: Season,
+  edit residents: List<Vole>,
+) -> List<Vole> {
+  weather = if time_of_year(season) is not :winter {
+    100
+  } else if happens(edit rng, biology.storms, 100) {
+    storm_survival
+  } else {
+    winter_survival
+  }
+
+  var alive = List<Vole>(), dead = List<Vole>()
+  for vole in residents {
+    if season - vole.born < lifespan and happens(edit rng, biology.survival * weather, 100 * 100) {
+      alive.push(vole)
+    } else {
+      dead.push(vole)
+    }
+  }
+
+  residents = alive
+  dead
+}
+
+// A female is less likely to breed on a crowded island, and only the pups that have room are born.
+fn count_pups(
+  edit rng: random.Rng,
+  biology: Biology,
+  season: Season,
+  room: Int,
+  adults: [Vole],
+) -> Int {
+  if time_of_year(season) is :winter or adults.all(vole => vole.is_female) { return 0 }
+
+  free = room - adults.size
+  var pups = 0
+  for vole in adults {
+    if vole.is_female and happens(edit rng, biology.fertility * free, 100 * room) {
+      pups += rng.between(smallest_litter, largest_litter)
+    }
+  }
+
+  min(pups, free)
+}
+
+// Removes the voles that swim off, and returns them. More leave a crowded island.
+fn leave(
+  edit rng: random.Rng,
+  biology: Biology,
+  room: Int,
+  neighbors: [Neighbor],
+  edit residents: List<Vole>,
+) -> List<Migrant> {
+  if neighbors.is_empty() { return [] }
+
+  var staying = List<Vole>(), leaving = List<Migrant>()
+  for vole in residents {
+    if happens(edit rng, biology.wanderlust * residents.size, 100 * room) {
+      leaving.push(Migrant { vole, to: destination(edit rng, neighbors) })
+    } else {
+      staying.push(vole)
+    }
+  }
+
+  residents = staying
+  leaving
+}
+
+// An island that's twice as far is chosen half as often.
+fn destination(edit rng: random.Rng, neighbors: [Neighbor]) -> IslandId {
+  var ticket = rng.below(neighbors.sum(appeal))
+  for neighbor in neighbors {
+    if ticket < appeal(neighbor) { return neighbor.id }
+    ticket -= appeal(neighbor)
+  }
+
+  panic("the ticket is less than the sum of the appeals")
+}
+
+fn appeal(neighbor: Neighbor) -> Int { 1_000_000_000_000 / neighbor.meters }
+
+// Decides the fate of each migrant from one neighbor. Half of them survive a swim of the vole's
+// range. A survivor's chance of settling is the share of the island that's still free.
+pub fn land(
+  plan: Plan,
+  id: IslandId,
+  season: Season,
+  from: Neighbor,
+  population: Size,
+  migrants: [Vole],
+) -> Landing {
+  var rng = dice(plan, id, season, from.id), landing = Landing {}
+  room = plan.sites[id].room
+  stamina = plan.biology.range * plan.biology.range
+  for vole in migrants {
+    if not happens(edit rng, stamina, stamina + from.meters * from.meters) {
+      landing.drowned.push(vole)
+    } else if happens(edit rng, room - population - landing.settled.size, room) {
+      landing.settled.push(vole)
+    } else {
+      landing.turned_away.push(vole)
+    }
+  }
+
+  landing
+}

@@ -1,0 +1,76 @@
+import ./plan_text
+
+// Island 0 has this many of its 10,000 places filled. Its neighbors are 100 m and 400 m away.
+fn plan_with(voles: Int, settings: Str = "") -> Plan {
+  plan_text.parse("""
+    seed 5
+    seasons 9
+    island Home 10000 {voles}
+    island Near 10000 0
+    island Far 10000 0
+    route Home Near 100
+    route Home Far 400
+    {settings}
+    """)
+}
+
+fn first_season(plan: Plan, season: Season = 1) -> Ashore {
+  var residents = founders(plan, 0)
+  live(plan, 0, season, residents.size, edit residents)
+}
+
+// The margin is at least three standard deviations of each count that it's used for.
+fn is_about(count: Int, expected: Int) -> Bool { (count - expected).abs() <= 3 * expected.isqrt() }
+
+test "winter kills more, a storm kills most, and nobody outlives two years" {
+  expect is_about(first_season(plan_with(5000)).died.size, 1000)
+  expect is_about(first_season(plan_with(5000, "storms 0"), 4).died.size, 1600)
+  expect is_about(first_season(plan_with(5000, "storms 100"), 4).died.size, 4400)
+  expect first_season(plan_with(5000, "survival 100"), 7).died.size == 0
+  expect first_season(plan_with(5000, "survival 100"), 8).died.size == 5000
+}
+
+test "pups need a mother, a father, room and a warm season" {
+  eager = "survival 100\nfertility 100"
+  expect first_season(plan_with(100, eager)).born.size >= 100
+  expect first_season(plan_with(1, eager)).born == []
+  expect first_season(plan_with(10000, eager)).born == []
+  expect first_season(plan_with(100, eager), 4).born == []
+}
+
+test "pups are numbered on from the last vole born there" {
+  born = first_season(plan_with(100)).born
+  expect born.map(vole => vole.serial) == List.filled_by(born.size, index => 101 + index)
+}
+
+test "more leave a crowded island, and most head for the nearer neighbor" {
+  settled_life = "survival 100\nfertility 0"
+  expect is_about(first_season(plan_with(5000, settled_life)).left.size, 500)
+  left = first_season(plan_with(10000, settled_life)).left
+  expect is_about(left.count(migrant => migrant.to == 1), 1600)
+  expect is_about(left.count(migrant => migrant.to == 2), 400)
+}
+
+test "nobody leaves an island that has no routes" {
+  plan = plan_text.parse("seed 1\nseasons 1\nwanderlust 100\nisland Alone 50 50")
+  expect first_season(plan).left == []
+}
+
+fn thousand_migrants(meters: Int, population: Size) -> Landing {
+  plan = plan_with(1000)
+  land(plan, 1, 1, Neighbor { id: 0, meters }, population, founders(plan, 0))
+}
+
+test "distance drowns migrants, and crowding turns them away" {
+  expect thousand_migrants(1, 0).drowned == []
+  expect is_about(thousand_migrants(400, 0).drowned.size, 500)
+  expect is_about(thousand_migrants(1200, 0).drowned.size, 900)
+  expect is_about(thousand_migrants(1, 9000).settled.size, 95)
+  expect thousand_migrants(1, 10000).turned_away.size == 1000
+}
+
+test "another seed gives another season" {
+  plan = plan_with(100)
+  expect first_season(plan) == first_season(plan)
+  expect first_season(plan) != first_season(Plan { ..plan, seed: 6 })
+}
