@@ -1,0 +1,98 @@
+// An island's state, and the steps that move it through a season. A season goes like this:
+//
+// 1. `begin_season` plays the deaths and births, and puts the voles that leave in `at_sea`.
+// 2. `receive` lands the migrants from each neighbor in turn, nearest first.
+// 3. `see_off` forgets the island's own migrants, as each neighbor lands them.
+//
+// A crossing changes two islands, and a process may die between the two. So the first change, the
+// receiver's, decides it alone: once the receiver `has_landed` the migrants, the sender's list of
+// them no longer counts, and either process can clear it.
+import ./ecology { Ashore, Landing, Migrant, Vole }
+import ./plan { IslandId, Plan, Season }
+
+pub type Island {
+  pub readonly id: IslandId,
+  pub readonly season: Season,  // the latest one that has begun
+  pub readonly numbered: Size,  // how many voles have been born here, founders included
+  pub readonly residents: List<Vole>,
+  pub readonly at_sea: List<Migrant> = [],
+  pub readonly incoming: List<IslandId> = [],  // neighbors whose migrants have yet to be landed
+  pub readonly outgoing: List<IslandId> = [],  // neighbors that have yet to be seen off
+}
+
+pub type Step = begin_season | receive(from: IslandId) | see_off(to: IslandId)
+
+// The record of one step. `population` counts the residents after it.
+pub data Chapter { season: Season, population: Size, event: Event }
+pub type Event = ashore(Ashore) | landing(from: IslandId, Landing)
+
+pub fn Island.found(plan: Plan, id: IslandId) -> (Island, Chapter) {
+  founders = ecology.founders(plan, id)
+  chapter = Chapter {
+    season: 0,
+    population: founders.size,
+    event: :ashore(Ashore { born: founders }),
+  }
+
+  (Island { id, season: 0, numbered: founders.size, residents: founders }, chapter)
+}
+
+// Returns none once the last season is over. An island never has a choice of steps, which is why
+// the scheduling of the processes can't change the story.
+pub fn Island.next_step(self, plan: Plan) -> Step? {
+  if @incoming.first() is some(from) { return :receive(from) }
+  if @outgoing.first() is some(to) { return :see_off(to) }
+  if @season < plan.seasons { :begin_season } else { none }
+}
+
+// Whether this island's next step, which involves `neighbor`, has to wait for it.
+pub fn Island.must_wait_for(self, neighbor: Island) -> Bool {
+  if @incoming.is_empty() { not neighbor.has_landed(self) } else { neighbor.season < @season }
+}
+
+// Whether this island has dealt with the migrants of the sender's current season.
+pub fn Island.has_landed(self, sender: Island) -> Bool {
+  @season > sender.season or (@season == sender.season and not @incoming.has(sender.id))
+}
+
+// Returns the voles that are swimming from this island to the receiver.
+pub fn Island.swimming_to(self, receiver: Island) -> List<Vole> {
+  if receiver.has_landed(self) { return [] }
+  @at_sea.filter(migrant => migrant.to == receiver.id).map(migrant => migrant.vole)
+}
+
+pub fn Island.begin_season(edit self, plan: Plan) -> Chapter {
+  require @next_step(plan) is some(:begin_season)
+
+  @season += 1
+  ashore = ecology.live(plan, @id, @season, @numbered, edit @residents)
+  @numbered += ashore.born.size
+  @at_sea = ashore.left
+  @incoming = plan.neighbors(@id).map(neighbor => neighbor.id)
+  @outgoing = @incoming
+  Chapter { season: @season, population: @residents.size, event: :ashore(ashore) }
+}
+
+// Whether this island can land the sender's migrants now. If it needn't wait, this is only false in
+// a damaged file.
+pub fn Island.can_receive(self, sender: Island) -> Bool {
+  @incoming.first() == sender.id and sender.season == @season and sender.outgoing.has(@id)
+}
+
+pub fn Island.receive(edit self, plan: Plan, sender: Island) -> Chapter {
+  require @can_receive(sender)
+
+  from = plan.neighbors(@id).first_where(neighbor => neighbor.id == sender.id)
+    else panic("migrants only come from neighbors")
+  landing = ecology.land(plan, @id, @season, from, @residents.size, sender.swimming_to(self))
+  @residents.extend(landing.settled)
+  @incoming.retain(id => id != sender.id)
+  Chapter { season: @season, population: @residents.size, event: :landing(sender.id, landing) }
+}
+
+pub fn Island.see_off(edit self, receiver: Island) {
+  require receiver.has_landed(self)
+
+  @at_sea.retain(migrant => migrant.to != receiver.id)
+  @outgoing.retain(id => id != receiver.id)
+}
