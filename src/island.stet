@@ -7,6 +7,7 @@
 // A crossing changes two islands, and a process may die between the two. So the first change, the
 // receiver's, decides it alone: once the receiver `has_landed` the migrants, the sender's list of
 // them no longer counts, and either process can clear it.
+import bytes { Bytes }
 import ./ecology { Ashore, Landing, Migrant, Vole }
 import ./plan { IslandId, Plan, Season }
 
@@ -20,11 +21,15 @@ pub type Island {
   pub readonly outgoing: List<IslandId> = [],  // neighbors that have yet to be seen off
 }
 
+pub Island is Bytes
+
 pub type Step = begin_season | receive(from: IslandId) | see_off(to: IslandId)
 
 // The record of one step. `population` counts the residents after it.
 pub data Chapter { season: Season, population: Size, event: Event }
 pub type Event = ashore(Ashore) | landing(from: IslandId, Landing)
+
+pub Chapter is Bytes { is_saved = true }
 
 pub fn Island.found(plan: Plan, id: IslandId) -> (Island, Chapter) {
   founders = ecology.founders(plan, id)

@@ -1,4 +1,5 @@
 // What the ecologist describes: the islands, the routes between them and the vole's biology.
+import bytes { Bytes }
 
 // These limits keep every offset in the world file within 62 bits.
 pub const max_islands = 1000
@@ -32,6 +33,8 @@ pub data Plan {
 }
   where 1 <= sites.size <= max_islands
     and routes.all(route => route.from < sites.size and route.to < sites.size)
+
+pub Plan is Bytes { is_saved = true }
 
 // A name has to be one word in a shell, and can't be taken for an option.
 pub fn is_name(text: Str) -> Bool {

@@ -1,0 +1,109 @@
+// The shared file: creating it, and loading and saving an island's region.
+import bytes { Bytes }
+import io
+import ./frame
+import ./island { Chapter, Island }
+import ./layout { Region }
+import ./plan { IslandId, Plan }
+
+const signature = "islands 1\n"
+
+pub type World {
+  pub readonly file: io.File,
+  pub readonly plan: Plan,
+  pub readonly regions: List<Region>,
+}
+
+// What a slot holds. Only the first `journal_size` bytes of the journal count.
+pub data Saved { revision: Size, journal_size: Size, island: Island }
+
+pub Saved is Bytes { is_saved = true }
+
+pub type Unreadable = not_a_world | damaged(island: Text)
+
+// Creates the file, and fails if the name is taken.
+pub fn create(path: Path, plan: Plan) {
+  header = concat([signature, frame.wrap(bytes.encode(plan))])
+  world = World {
+    file: io.create_new(path, none),
+    plan,
+    regions: layout.regions(plan, header.size),
+  }
+
+  world.fill(header) catch e {
+    io.remove(path)
+    fail e
+  }
+
+  io.sync_parent(path)
+}
+
+// The header comes last, so a file that's only partly made is never taken for a world.
+fn World.fill(self, header: [u8]) {
+  last = @regions.last() else panic("a plan has an island")
+  @file.resize(last.presence + 1)  // A world that's too large for the disk fails now, not later.
+  for id in 0..@plan.sites.size {
+    (island, chapter) = Island.found(@plan, id)
+    @write_slot(Saved { revision: 0, journal_size: @write_chapter(id, 0, chapter), island })
+  }
+
+  @file.sync()
+  @file.write_at(0, header)
+  @file.sync()
+}
+
+pub fn World.of(take file: io.File) -> World {
+  if file.read_exact(0, signature.size) != signature.bytes { fail Unreadable.not_a_world }
+  payload = frame.read(file, signature.size, file.size()) else fail Unreadable.not_a_world
+  plan = bytes.try_decode<Plan>(payload) else fail Unreadable.not_a_world
+  regions = layout.regions(plan, signature.size + frame.header_size + payload.size)
+  World { file, plan, regions }
+}
+
+pub fn World.damaged(self, id: IslandId) -> Unreadable { :damaged(@plan.name(id)) }
+
+// Returns the newer of an island's two slots, or the other if that one's write was cut short.
+pub fn World.load(self, id: IslandId) -> Saved {
+  region = @regions[id]
+  var newest: Saved? = none
+  for index in 0..2 {
+    payload = frame.read(@file, region.slot(index), region.slot(index + 1)) else continue
+    saved = bytes.try_decode<Saved>(payload) else fail @damaged(id)
+    if saved.island.id != id { fail @damaged(id) }
+    if newest is some(other) and other.revision > saved.revision { continue }
+    newest = saved
+  }
+
+  newest else fail @damaged(id)
+}
+
+// Replaces `previous` with the island's next state, and adds the step's chapter if it has one. All
+// of that takes effect with the last write, or none of it does.
+pub fn World.save(self, previous: Saved, island: Island, chapter: Chapter?) {
+  var journal_size = previous.journal_size
+  if chapter is some(added) {
+    journal_size = @write_chapter(island.id, journal_size, added)
+  }
+
+  // The sync comes before the write, because whoever wrote the states that this one builds on may
+  // have been killed just afterward. A power cut mustn't keep this state and lose those.
+  @file.sync()
+  @write_slot(Saved { revision: previous.revision + 1, journal_size, island })
+}
+
+fn World.write_slot(self, saved: Saved) {
+  region = @regions[saved.island.id]
+  framed = frame.wrap(bytes.encode(saved))
+  if framed.size > region.slot_size { panic("a slot has room for any state") }
+  @file.write_at(region.slot(saved.revision % 2), framed)
+}
+
+// Returns the journal's new size.
+fn World.write_chapter(self, id: IslandId, journal_size: Size, chapter: Chapter) -> Size {
+  region = @regions[id]
+  framed = frame.wrap(bytes.encode(chapter))
+  at = region.journal_start + journal_size
+  if framed.size > region.name_tags - at { panic("a journal has room for every chapter") }
+  @file.write_at(at, framed)
+  journal_size + framed.size
+}
