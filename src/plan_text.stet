@@ -4,6 +4,14 @@ import ./plan { Biology, IslandId, Meters, Plan, Route, Site, is_name, max_islan
 // `line` is none if the mistake is something that's missing.
 pub data Mistake { line: Int?, message: Text }
 
+pub fn Mistake.explain(self) -> Text {
+  if @line is some(line) {
+    "line {line} of the plan: {@message}"
+  } else {
+    "in the plan, {@message}"
+  }
+}
+
 type BadLine { message: Text }
 
 type Draft {
