@@ -1,0 +1,44 @@
+import io
+import system { FakeDisk }
+import ./plan_text
+
+with Fs, Disk, FileInfo, FileControl = FakeDisk.new()
+
+// Locks belong to an open file, so two of these stand for two processes.
+fn two_processes() -> (World, World) {
+  sites = "island A 1 0\nisland B 1 0\nisland C 1 0\nisland D 1 0"
+  world.create("w", plan_text.parse("seed 1\nseasons 1\n{sites}"))
+  (World.of(io.open_to_write("w")), World.of(io.open_to_write("w")))
+}
+
+test "two crossings exclude each other just when they share an island" {
+  (first, second) = two_processes()
+  (a, b, c, d) = (each(0..4), each(0..4), each(0..4), each(0..4))
+  with_regions(first, a, b, () => {
+    got_both = with_regions(second, c, d, () => true) catch Busy(_) { false }
+    expect got_both == (c != a and c != b and d != a and d != b)
+  })
+
+  // Whatever happened, neither has kept a lock.
+  for id in 0..4 {
+    with_regions(first, id, id, () => {})
+    with_regions(second, id, id, () => {})
+  }
+}
+
+test "the lower region is locked first, whichever island asks" {
+  (process, _) = two_processes()
+  (id, partner) = each((1, 3), (3, 1))
+  with_regions(process, id, partner, () => {
+    expect Disk.lock.calls.map(call => call.args.at)
+      == [process.regions[1].start, process.regions[3].start]
+  })
+}
+
+test "only one process attends an island, whatever it locks and unlocks" {
+  (first, second) = two_processes()
+  expect try_attend(first, 1)
+  with_regions(first, 1, 2, () => {})
+  expect not try_attend(second, 1)
+  expect try_attend(second, 2)
+}
