@@ -50,6 +50,9 @@ pub fn Island.next_step(self, plan: Plan) -> Step? {
   if @season < plan.seasons { :begin_season } else { none }
 }
 
+// Returns the other island that the next step involves, or this one if there's no other.
+pub fn Island.partner(self) -> IslandId { @incoming.first() else @outgoing.first() else @id }
+
 // Whether this island's next step, which involves `neighbor`, has to wait for it.
 pub fn Island.must_wait_for(self, neighbor: Island) -> Bool {
   if @incoming.is_empty() { not neighbor.has_landed(self) } else { neighbor.season < @season }

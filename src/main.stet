@@ -3,23 +3,42 @@ import cli
 import io
 import system
 import ./plan_text { Mistake }
-import ./world
+import ./runner { AlreadyRunning }
+import ./world { Unreadable, World }
 
 // Simulates voles on a chain of islands, each run by its own process in one shared file.
 data Islands { command: Command }
 
 type Command =
-  | new(plan: cli.File, world: cli.File)  // create a world file from a plan
+  | new(plan: cli.File, world: cli.File)     // create a world file from a plan
+  | run(world: cli.File, island: Text, Run)  // run one island, from where it left off
+
+data Run {
+  pace: Pace = 0s,  // rest this long after each season, as in 500ms
+  verbose: Bool,    // print a line for each season
+}
+
+type Pace = Duration where it >= 0s
 
 Islands is cli.Cli { command as "COMMAND" }
+Run is cli.Cli { pace as "--pace TIME", verbose as "-v --verbose" }
+
+type Refusal { message: Text }
 
 fn create(plan_file: cli.File, world_file: cli.File) {
   world.create(world_file.path(), plan_text.parse(io.read_text(plan_file.path())))
 }
 
+fn run(file: cli.File, name: Str, options: Run) {
+  world = World.open_to_run(file.path())
+  id = world.plan.find(name) else fail Refusal { message: "there's no island called {name}" }
+  runner.run(world, id, runner.Options { pace: options.pace, is_verbose: options.verbose })
+}
+
 fn perform(command: Command) {
   match command {
     :new(plan_file, world_file) => create(plan_file, world_file)
+    :run(file, name, options) => run(file, name, options)
   }
 }
 
@@ -29,6 +48,9 @@ fn main() -> u8 {
     message = match e {
       io.Error(failure) => failure.unquoted()
       Mistake(mistake) => mistake.explain()
+      Unreadable(reason) => reason.explain()
+      AlreadyRunning(island) => "{island.name} is already running"
+      Refusal(refusal) => refusal.message
     }
 
     return io.report(1, "islands: {system.unquoted_line(message)}")

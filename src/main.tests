@@ -1,5 +1,10 @@
 // These tests run the real main on a simulated machine.
-import server/scenarios { CommandResult, read_file, run_command, write_file }
+import io
+import sim
+import server/scenarios {
+  CommandResult, HostProcess, main_host, read_file, run_command, start_command, wait, write_file,
+}
+import ./model
 
 const plan_source = """
   seed 3
@@ -34,5 +39,56 @@ test "new refuses a bad plan, and never replaces a file" with scenarios {
       == refusal("line 2 of the plan: expected `island NAME ROOM VOLES`")
     expect read_file("x") is none
     expect run_command("new plan").exit_code == 2
+  })
+}
+
+fn start(name: Str) -> HostProcess { start_command("run w {name}") }
+
+// Runs these islands side by side, and expects them all to finish.
+fn run_to_end(names: [Str]) {
+  for process in names.map(name => start(name)) { expect process.wait_for_exit(10m) == 0 }
+}
+
+fn expect_model_ending() {
+  main_host().run_function(() => {
+    world = World.of(io.open("w"))
+    residents = List.filled_by(world.plan.sites.size, id => world.load(id).island.residents)
+    expect residents == model.story(world.plan)[world.plan.seasons]
+  })
+}
+
+test "islands that run at once tell the model's story, however they're scheduled" with scenarios {
+  with_world(() => {
+    simulate(only: [], () => run_to_end(["C", "A", "B"]))
+    expect_model_ending()
+  })
+}
+
+test "an island reports its seasons at its pace, and has nothing to do once it has finished"
+    with scenarios {
+  with_world("seed 1\nseasons 2\nsurvival 100\nisland A 5 1", () => {
+    process = start_command("run w A -v --pace 1m")
+    wait(30s)
+    expect process.stdout() == "A: season 1 (spring) ends with 1 vole\n"
+    expect process.wait_for_exit(2m) == 0
+    expect process.stdout().lines()[1..]
+      == ["A: season 2 (summer) ends with 1 vole", "A: finished season 2 with 1 vole"]
+    expect run_command("run w A -v")
+      == CommandResult { stdout: "A: finished season 2 with 1 vole\n" }
+  })
+}
+
+test "run refuses an island that's unknown or already running, and a file that isn't a world"
+    with scenarios {
+  with_world(() => {
+    expect run_command("run w Z") == refusal("there's no island called Z")
+    expect run_command("run plan A") == refusal("that isn't a whole world file")
+    expect run_command("run x A") == refusal("x: no such file or folder")
+    first = start("A")
+    wait(1s)
+    expect run_command("run w A") == refusal("A is already running")
+    first.signal(:kill)
+    run_to_end(["A", "B", "C"])
+    expect_model_ending()
   })
 }

@@ -21,6 +21,13 @@ pub Saved is Bytes { is_saved = true }
 
 pub type Unreadable = not_a_world | damaged(island: Text)
 
+pub fn Unreadable.explain(self) -> Text {
+  match self {
+    :not_a_world => "that isn't a whole world file"
+    :damaged(island) => "{island}'s region of the world file is damaged"
+  }
+}
+
 // Creates the file, and fails if the name is taken.
 pub fn create(path: Path, plan: Plan) {
   header = concat([signature, frame.wrap(bytes.encode(plan))])
@@ -59,6 +66,8 @@ pub fn World.of(take file: io.File) -> World {
   regions = layout.regions(plan, signature.size + frame.header_size + payload.size)
   World { file, plan, regions }
 }
+
+pub fn World.open_to_run(path: Path) -> World { World.of(io.open_to_write(path, create: false)) }
 
 pub fn World.damaged(self, id: IslandId) -> Unreadable { :damaged(@plan.name(id)) }
 

@@ -13,3 +13,9 @@ END
 "$PROGRAM" new plan world
 if "$PROGRAM" new plan world 2> err; then exit 1; fi
 grep -q exists err
+
+"$PROGRAM" run world A > a.out &
+"$PROGRAM" run world B > b.out
+wait $!
+grep -q 'A: finished season 40' a.out
+grep -q 'B: finished season 40' b.out

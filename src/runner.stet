@@ -1,0 +1,118 @@
+// Runs one island: takes each of its steps under the locks, and waits when it has to.
+import tasks
+import ./ecology
+import ./island { Chapter, Island }
+import ./locks { Busy }
+import ./plan { IslandId }
+import ./waiting { Holdup, Wait }
+import ./world { Saved, World }
+
+pub data Options { pace: Duration, is_verbose: Bool }
+pub data AlreadyRunning { name: Text }
+
+// What came of one turn at the locks. `partner` is the island that the next turn has to lock.
+type Turn =
+  | moved(partner: IslandId, chapter_that_ended_season: Chapter?)
+  | held_up(Holdup)
+  | finished(population: Size)
+
+pub fn run(world: World, id: IslandId, options: Options) {
+  name = world.plan.name(id)
+  if not attend(world, id) { fail AlreadyRunning { name } }
+
+  var partner = id, wait = Wait()
+  loop {
+    turn = locks.with_regions(
+      world,
+      id,
+      partner,
+      () => take_turn(world, id, partner),
+    ) catch Busy(busy) {
+      :held_up(:locked(busy.region))
+    }
+
+    // The locks are free again, so printing or sleeping here holds nobody up.
+    match turn {
+      :moved(next_partner, last_chapter) => {
+        (partner, wait) = (next_partner, Wait())
+        if last_chapter is some(chapter) { end_season(name, chapter, options) }
+      }
+      :held_up(holdup) => wait.pause(holdup)
+      :finished(population) => {
+        world.file.sync()
+        Console.print(
+          "{name}: finished season {world.plan.seasons} with {population.with_noun("vole", "voles")}"
+        )
+        return
+      }
+    }
+  }
+}
+
+// A process that has just been killed may take a moment to lose its locks.
+fn attend(world: World, id: IslandId) -> Bool {
+  for _ in 0..20 {
+    if locks.try_attend(world, id) { return true }
+    _ = tasks.sleep(50ms)
+  }
+
+  false
+}
+
+fn end_season(name: Str, chapter: Chapter, options: Options) {
+  if options.is_verbose {
+    season = "season {chapter.season} ({ecology.time_of_year(chapter.season).name})"
+    Console.print("{name}: {season} ends with {chapter.population.with_noun("vole", "voles")}")
+  }
+
+  _ = tasks.sleep(options.pace)
+}
+
+// Takes the island's next step, if that's with `partner`. The caller has locked both regions.
+// Nothing is remembered from one turn to the next, so a restart is just another turn.
+fn take_turn(world: World, id: IslandId, partner: IslandId) -> Turn {
+  own = world.load(id)
+  step = own.island.next_step(world.plan) else return :finished(own.island.residents.size)
+  if own.island.partner() != partner { return :moved(own.island.partner(), none) }
+
+  match step {
+    :begin_season => begin_season(world, own)
+    :receive(from) => receive(world, own, world.load(from))
+    :see_off(to) => see_off(world, own, world.load(to))
+  }
+}
+
+fn begin_season(world: World, own: Saved) -> Turn {
+  var island = own.island
+  chapter = island.begin_season(world.plan)
+  world.save(own, island, chapter)
+  moved(island, chapter)
+}
+
+// The crossing itself. The first save decides it, and the second only tidies up.
+fn receive(world: World, own: Saved, sender: Saved) -> Turn {
+  if own.island.must_wait_for(sender.island) { return :held_up(:behind(sender.island.id)) }
+  if not own.island.can_receive(sender.island) { fail world.damaged(own.island.id) }
+
+  var island = own.island, other = sender.island
+  chapter = island.receive(world.plan, other)
+  world.save(own, island, chapter)
+  other.see_off(island)
+  world.save(sender, other, none)
+  moved(island, chapter)
+}
+
+// This only gets past the wait if the receiver's process died between the two saves of a crossing.
+// Otherwise that process has seen the migrants off already.
+fn see_off(world: World, own: Saved, receiver: Saved) -> Turn {
+  if own.island.must_wait_for(receiver.island) { return :held_up(:behind(receiver.island.id)) }
+
+  var island = own.island
+  island.see_off(receiver.island)
+  world.save(own, island, none)
+  :moved(island.partner(), none)
+}
+
+fn moved(island: Island, take chapter: Chapter) -> Turn {
+  :moved(island.partner(), if island.incoming.is_empty() { chapter } else { none })
+}
