@@ -17,8 +17,8 @@ pub fn with_regions<T: Owned, E>(
   work: fn() -> T fails E,
 ) -> T {
   (low, high) = (min(id, partner), max(id, partner))
-  if not try_lock_region(world, low) { fail Busy { region: low } }
-  if high != low and not try_lock_region(world, high) {
+  if not try_lock_region(world, low, id) { fail Busy { region: low } }
+  if high != low and not try_lock_region(world, high, id) {
     unlock_region(world, low)
     fail Busy { region: high }
   }
@@ -30,9 +30,20 @@ pub fn with_regions<T: Owned, E>(
   outcome
 }
 
-fn try_lock_region(world: World, id: IslandId) -> Bool {
+// The lock runs on past the data, as far as its holder's name tag. So the one call that takes the
+// lock also says who has it, even if the holder is paused the moment after.
+fn try_lock_region(world: World, id: IslandId, holder: IslandId) -> Bool {
   region = world.regions[id]
-  try_lock(world, region.start, region.name_tags, :exclusive)
+  try_lock(world, region.start, region.name_tags + holder + 1, :exclusive)
+}
+
+// Returns the island whose process has this region locked, if it's another process.
+pub fn holder(world: World, id: IslandId) -> IslandId? {
+  for tag in reverse 0..world.plan.sites.size {
+    if is_locked(world, world.regions[id].name_tags + tag) { return tag }
+  }
+
+  none
 }
 
 fn unlock_region(world: World, id: IslandId) {
@@ -46,6 +57,19 @@ fn unlock_region(world: World, id: IslandId) {
 pub fn try_attend(world: World, id: IslandId) -> Bool {
   presence = world.regions[id].presence
   try_lock(world, presence, presence + 1, :exclusive)
+}
+
+// Whether another process is running this island. It may be paused.
+pub fn is_attended(world: World, id: IslandId) -> Bool {
+  is_locked(world, world.regions[id].presence)
+}
+
+fn is_locked(world: World, at: Int) -> Bool {
+  match Disk.is_locked(world.file.handle, at, 1) {
+    :locked => true
+    :unlocked => false
+    :failed(reason) => fail world.file.error(reason)
+  }
 }
 
 fn try_lock(world: World, start: Int, end: Int, mode: system.Lock) -> Bool {

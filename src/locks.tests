@@ -40,5 +40,16 @@ test "only one process attends an island, whatever it locks and unlocks" {
   expect try_attend(first, 1)
   with_regions(first, 1, 2, () => {})
   expect not try_attend(second, 1)
+  expect is_attended(second, 1) and not is_attended(second, 2)
   expect try_attend(second, 2)
+}
+
+test "a lock says which island holds it" {
+  (first, second) = two_processes()
+  (id, partner, region) = (each(0..4), each(0..4), each(0..4))
+  with_regions(first, id, partner, () => {
+    expect holder(second, region) == if region == id or region == partner { some(id) } else { none }
+  })
+
+  expect holder(second, region) is none
 }

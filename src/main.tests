@@ -4,6 +4,7 @@ import sim
 import server/scenarios {
   CommandResult, HostProcess, main_host, read_file, run_command, start_command, wait, write_file,
 }
+import ./locks
 import ./model
 
 const plan_source = """
@@ -90,5 +91,58 @@ test "run refuses an island that's unknown or already running, and a file that i
     first.signal(:kill)
     run_to_end(["A", "B", "C"])
     expect_model_ending()
+  })
+}
+
+test "an island names the neighbor that it's waiting for, once, and goes on when it's back"
+    with scenarios {
+  with_world(() => {
+    (a, b) = (start("A"), start("B"))
+    wait(10s)
+    expect b.stderr() == "B: waiting for C, which isn't running\n"
+    expect a.stderr() == "A: waiting for B, which is paused or behind\n"
+
+    b.signal(:kill)
+    wait(1s)
+    expect a.stderr().lines()[1..] == ["A: waiting for B, which isn't running"]
+
+    run_to_end(["B", "C"])
+    expect a.wait_for_exit(1m) == 0
+    expect a.stderr().lines()[2..] == ["A: no longer waiting"]
+    expect_model_ending()
+  })
+}
+
+test "in a ring, both of a missing island's neighbors name it" with scenarios {
+  with_world("{plan_source}\nroute A C 900", () => {
+    resting = start_command("run w C --pace 1h")
+    (a, b) = (start("A"), start("B"))
+    wait(10s)
+    resting.signal(:kill)
+    wait(1s)
+    expect a.stderr().ends_with("C, which isn't running\n")
+    expect b.stderr().ends_with("C, which isn't running\n")
+  })
+}
+
+test "an island names every neighbor that's missing" with scenarios {
+  with_world(() => {
+    b = start("B")
+    wait(2s)
+    expect b.stderr() == "B: waiting for A, which isn't running, and for C, which isn't running\n"
+  })
+}
+
+test "a stalled crossing is named by those it holds up, and unrelated ones go on" with scenarios {
+  with_world("{plan_source}\nisland D 8 4\nisland E 8 4\nroute D E 100", () => {
+    main_host().run_function(() => {
+      world = World.open_to_run("w")
+      locks.with_regions(world, 2, 1, () => {
+        a = start("A")
+        run_to_end(["D", "E"])
+        wait(2s)
+        expect a.stderr() == "A: waiting for C, which is paused or slow and has B's region locked\n"
+      })
+    })
   })
 }

@@ -20,7 +20,7 @@ pub fn run(world: World, id: IslandId, options: Options) {
   name = world.plan.name(id)
   if not attend(world, id) { fail AlreadyRunning { name } }
 
-  var partner = id, wait = Wait()
+  var partner = id, wait = Wait(id, options.pace)
   loop {
     turn = locks.with_regions(
       world,
@@ -34,11 +34,13 @@ pub fn run(world: World, id: IslandId, options: Options) {
     // The locks are free again, so printing or sleeping here holds nobody up.
     match turn {
       :moved(next_partner, last_chapter) => {
-        (partner, wait) = (next_partner, Wait())
+        wait.end(world)
         if last_chapter is some(chapter) { end_season(name, chapter, options) }
+        (partner, wait) = (next_partner, Wait(id, options.pace))
       }
-      :held_up(holdup) => wait.pause(holdup)
+      :held_up(holdup) => wait.pause(world, holdup)
       :finished(population) => {
+        wait.end(world)
         world.file.sync()
         Console.print(
           "{name}: finished season {world.plan.seasons} with {population.with_noun("vole", "voles")}"
@@ -91,7 +93,7 @@ fn begin_season(world: World, own: Saved) -> Turn {
 
 // The crossing itself. The first save decides it, and the second only tidies up.
 fn receive(world: World, own: Saved, sender: Saved) -> Turn {
-  if own.island.must_wait_for(sender.island) { return :held_up(:behind(sender.island.id)) }
+  if own.island.must_wait_for(sender.island) { return held_up(own.island) }
   if not own.island.can_receive(sender.island) { fail world.damaged(own.island.id) }
 
   var island = own.island, other = sender.island
@@ -105,7 +107,7 @@ fn receive(world: World, own: Saved, sender: Saved) -> Turn {
 // This only gets past the wait if the receiver's process died between the two saves of a crossing.
 // Otherwise that process has seen the migrants off already.
 fn see_off(world: World, own: Saved, receiver: Saved) -> Turn {
-  if own.island.must_wait_for(receiver.island) { return :held_up(:behind(receiver.island.id)) }
+  if own.island.must_wait_for(receiver.island) { return held_up(own.island) }
 
   var island = own.island
   island.see_off(receiver.island)
@@ -115,4 +117,8 @@ fn see_off(world: World, own: Saved, receiver: Saved) -> Turn {
 
 fn moved(island: Island, take chapter: Chapter) -> Turn {
   :moved(island.partner(), if island.incoming.is_empty() { chapter } else { none })
+}
+
+fn held_up(island: Island) -> Turn {
+  :held_up(:behind(island.partner(), Set.of(island.incoming + island.outgoing)))
 }
