@@ -20,3 +20,6 @@ pub fn read(file: io.File, at: Int, end: Int) -> List<u8>? {
   payload = try file.read_exact(at + header_size, size)
   if header.le32(4) == checksum(payload) { payload } else { none }
 }
+
+// Returns bytes that change whenever another frame is written at this offset.
+pub fn stamp(file: io.File, at: Int) -> List<u8>? { file.read_exact(at, header_size) }

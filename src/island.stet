@@ -42,6 +42,11 @@ pub fn Island.found(plan: Plan, id: IslandId) -> (Island, Chapter) {
   (Island { id, season: 0, numbered: founders.size, residents: founders }, chapter)
 }
 
+// Whether a state that was read from a file can be this island's.
+pub fn Island.belongs_in(self, plan: Plan, id: IslandId) -> Bool {
+  @id == id and (@incoming + @outgoing).all(neighbor => neighbor < plan.sites.size)
+}
+
 // Returns none once the last season is over. An island never has a choice of steps, which is why
 // the scheduling of the processes can't change the story.
 pub fn Island.next_step(self, plan: Plan) -> Step? {

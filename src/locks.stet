@@ -46,7 +46,13 @@ pub fn holder(world: World, id: IslandId) -> IslandId? {
   none
 }
 
-fn unlock_region(world: World, id: IslandId) {
+// Readers share a region with each other, and keep islands out of it.
+pub fn try_lock_to_read(world: World, id: IslandId) -> Bool {
+  region = world.regions[id]
+  try_lock(world, region.start, region.name_tags, :shared)
+}
+
+pub fn unlock_region(world: World, id: IslandId) {
   region = world.regions[id]
   if not try_lock(world, region.start, region.presence, :unlock) {
     panic("an unlock is never busy")

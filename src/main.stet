@@ -2,16 +2,21 @@
 import cli
 import io
 import system
+import ./locks
 import ./plan_text { Mistake }
+import ./reports
 import ./runner { AlreadyRunning }
+import ./snapshot { Snapshot }
 import ./world { Unreadable, World }
 
 // Simulates voles on a chain of islands, each run by its own process in one shared file.
 data Islands { command: Command }
 
 type Command =
-  | new(plan: cli.File, world: cli.File)     // create a world file from a plan
+  | new(plan: cli.File, world: cli.File)  // create a world file from a plan
   | run(world: cli.File, island: Text, Run)  // run one island, from where it left off
+  | status(world: cli.File)  // show how far each island has got, and what it's waiting for
+  | voles(world: cli.File)  // list every living vole and where it is
 
 data Run {
   pace: Pace = 0s,  // rest this long after each season, as in 500ms
@@ -35,10 +40,23 @@ fn run(file: cli.File, name: Str, options: Run) {
   runner.run(world, id, runner.Options { pace: options.pace, is_verbose: options.verbose })
 }
 
+fn status(world: World) {
+  snapshot = Snapshot.read(world)
+  var is_running = List<Bool>()
+  for id in 0..world.plan.sites.size { is_running.push(locks.is_attended(world, id)) }
+  io.write_stdout(reports.status(world.plan, snapshot, is_running))
+}
+
+fn voles(world: World) {
+  io.write_stdout(reports.voles(world.plan, Snapshot.read(world)))
+}
+
 fn perform(command: Command) {
   match command {
     :new(plan_file, world_file) => create(plan_file, world_file)
     :run(file, name, options) => run(file, name, options)
+    :status(file) => status(World.open_to_read(file.path()))
+    :voles(file) => voles(World.open_to_read(file.path()))
   }
 }
 
@@ -46,6 +64,7 @@ fn main() -> u8 {
   options = cli.read<Islands>("islands") catch e { return cli.report(e) }
   perform(options.command) catch e {
     message = match e {
+      io.Error(failure) if failure.reason is :closed => return 141  // as after `| head`
       io.Error(failure) => failure.unquoted()
       Mistake(mistake) => mistake.explain()
       Unreadable(reason) => reason.explain()

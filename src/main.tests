@@ -1,5 +1,4 @@
 // These tests run the real main on a simulated machine.
-import io
 import sim
 import server/scenarios {
   CommandResult, HostProcess, main_host, read_file, run_command, start_command, wait, write_file,
@@ -52,7 +51,7 @@ fn run_to_end(names: [Str]) {
 
 fn expect_model_ending() {
   main_host().run_function(() => {
-    world = World.of(io.open("w"))
+    world = World.open_to_read("w")
     residents = List.filled_by(world.plan.sites.size, id => world.load(id).island.residents)
     expect residents == model.story(world.plan)[world.plan.seasons]
   })
@@ -142,7 +141,38 @@ test "a stalled crossing is named by those it holds up, and unrelated ones go on
         run_to_end(["D", "E"])
         wait(2s)
         expect a.stderr() == "A: waiting for C, which is paused or slow and has B's region locked\n"
+        expect run_command("status w").stdout.contains("finished")
       })
     })
+  })
+}
+
+test "status and voles show an island that's waiting, with its migrants at sea" with scenarios {
+  source =
+    "seed 2\nseasons 1\nsurvival 100\nwanderlust 100\nisland A 2 2\nisland B 9 1\nroute A B 1"
+  with_world(source, () => {
+    _ = start("A")
+    wait(1s)
+    expect run_command("status w").stdout == """
+      ISLAND  SEASON  VOLES  AT SEA  PROCESS  NEXT
+      A          1/1    0/2       2  yes      wait for B
+      B          0/1    1/9       0  no       begin season 1
+
+      """
+    expect run_command("voles w").stdout == """
+      VOLE  SEX     BORN  PLACE
+      A-1   female     0  swimming from A to B
+      A-2   male       0  swimming from A to B
+      B-1   female     0  on B
+
+      """
+  })
+}
+
+test "a reader that goes away ends the tool quietly" with scenarios {
+  with_world(() => {
+    process = start_command("voles w")
+    process.close_output()
+    expect process.wait_for_exit(1m) == 141 and process.stderr() == ""
   })
 }

@@ -1,5 +1,4 @@
 // Runs one island: takes each of its steps under the locks, and waits when it has to.
-import tasks
 import ./ecology
 import ./island { Chapter, Island }
 import ./locks { Busy }
@@ -55,7 +54,7 @@ pub fn run(world: World, id: IslandId, options: Options) {
 fn attend(world: World, id: IslandId) -> Bool {
   for _ in 0..20 {
     if locks.try_attend(world, id) { return true }
-    _ = tasks.sleep(50ms)
+    waiting.sleep(50ms)
   }
 
   false
@@ -67,7 +66,7 @@ fn end_season(name: Str, chapter: Chapter, options: Options) {
     Console.print("{name}: {season} ends with {chapter.population.with_noun("vole", "voles")}")
   }
 
-  _ = tasks.sleep(options.pace)
+  waiting.sleep(options.pace)
 }
 
 // Takes the island's next step, if that's with `partner`. The caller has locked both regions.

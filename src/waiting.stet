@@ -43,7 +43,7 @@ pub fn Wait.pause(edit self, world: World, holdup: Holdup) {
   }
 
   // Sleeping for a share of the time so far keeps a short wait short, and a long one cheap.
-  _ = tasks.sleep(min(max((now - @began) / 8, shortest_sleep), longest_sleep))
+  sleep(min(max((now - @began) / 8, shortest_sleep), longest_sleep))
 }
 
 pub fn Wait.end(self, world: World) {
@@ -87,4 +87,8 @@ fn Wait.explain_locked(edit self, world: World, region: IslandId, now: Monotonic
 
   holder = if locks.holder(world, region) is some(id) { world.plan.name(id) } else { "a reader" }
   "{holder}, which is paused or slow and has {world.plan.name(region)}'s region locked"
+}
+
+pub fn sleep(time: Duration) {
+  if tasks.sleep(time) is not :woke { panic("this program cancels nothing, and sets no deadline") }
 }

@@ -67,6 +67,7 @@ pub fn World.of(take file: io.File) -> World {
   World { file, plan, regions }
 }
 
+pub fn World.open_to_read(path: Path) -> World { World.of(io.open(path)) }
 pub fn World.open_to_run(path: Path) -> World { World.of(io.open_to_write(path, create: false)) }
 
 pub fn World.damaged(self, id: IslandId) -> Unreadable { :damaged(@plan.name(id)) }
@@ -78,7 +79,7 @@ pub fn World.load(self, id: IslandId) -> Saved {
   for index in 0..2 {
     payload = frame.read(@file, region.slot(index), region.slot(index + 1)) else continue
     saved = bytes.try_decode<Saved>(payload) else fail @damaged(id)
-    if saved.island.id != id { fail @damaged(id) }
+    if not saved.island.belongs_in(@plan, id) { fail @damaged(id) }
     if newest is some(other) and other.revision > saved.revision { continue }
     newest = saved
   }
