@@ -2,6 +2,8 @@
 import cli
 import io
 import system
+import ./audit { Audit, Discrepancy }
+import ./history
 import ./locks
 import ./plan_text { Mistake }
 import ./reports
@@ -17,6 +19,7 @@ type Command =
   | run(world: cli.File, island: Text, Run)  // run one island, from where it left off
   | status(world: cli.File)  // show how far each island has got, and what it's waiting for
   | voles(world: cli.File)  // list every living vole and where it is
+  | check(world: cli.File)  // account for every vole that was ever born
 
 data Run {
   pace: Pace = 0s,  // rest this long after each season, as in 500ms
@@ -51,11 +54,19 @@ fn voles(world: World) {
   io.write_stdout(reports.voles(world.plan, Snapshot.read(world)))
 }
 
+fn check(world: World) {
+  snapshot = Snapshot.read(world)
+  var audit = Audit(world.plan)
+  history.each_chapter(world, snapshot, (id, chapter) => audit.add(id, chapter))
+  Console.print(audit.finish(snapshot.whereabouts()))
+}
+
 fn perform(command: Command) {
   match command {
     :new(plan_file, world_file) => create(plan_file, world_file)
     :run(file, name, options) => run(file, name, options)
     :status(file) => status(World.open_to_read(file.path()))
+    :check(file) => check(World.open_to_read(file.path()))
     :voles(file) => voles(World.open_to_read(file.path()))
   }
 }
@@ -69,6 +80,7 @@ fn main() -> u8 {
       Mistake(mistake) => mistake.explain()
       Unreadable(reason) => reason.explain()
       AlreadyRunning(island) => "{island.name} is already running"
+      Discrepancy(found) => found.message
       Refusal(refusal) => refusal.message
     }
 

@@ -49,7 +49,13 @@ fn run_to_end(names: [Str]) {
   for process in names.map(name => start(name)) { expect process.wait_for_exit(10m) == 0 }
 }
 
+fn expect_every_vole_in_one_place() {
+  result = run_command("check w")
+  expect result.stderr == "" and result.stdout.ends_with("each in exactly one place\n")
+}
+
 fn expect_model_ending() {
+  expect_every_vole_in_one_place()
   main_host().run_function(() => {
     world = World.open_to_read("w")
     residents = List.filled_by(world.plan.sites.size, id => world.load(id).island.residents)
@@ -174,5 +180,31 @@ test "a reader that goes away ends the tool quietly" with scenarios {
     process = start_command("voles w")
     process.close_output()
     expect process.wait_for_exit(1m) == 141 and process.stderr() == ""
+  })
+}
+
+test "every vole is in one place whenever the running islands are checked" with scenarios {
+  with_world(() => {
+    simulate(only: [], () => {
+      processes = [start("A"), start("B"), start("C")]
+      while processes.any(process => process.exit_code() is none) {
+        expect_every_vole_in_one_place()
+        wait(1ms)
+      }
+    })
+
+    expect_model_ending()
+  })
+}
+
+test "check reports a damaged journal" with scenarios {
+  with_world(() => {
+    run_to_end(["A", "B", "C"])
+    main_host().run_function(() => {
+      world = World.open_to_run("w")
+      world.file.write_at(world.regions[1].journal_start + 100, "???")
+    })
+
+    expect run_command("check w") == refusal("B's region of the world file is damaged")
   })
 }

@@ -87,6 +87,14 @@ pub fn World.load(self, id: IslandId) -> Saved {
   newest else fail @damaged(id)
 }
 
+// Returns the chapter at this position in an island's journal, and moves the position past it.
+pub fn World.read_chapter(self, id: IslandId, edit position: Size, journal_size: Size) -> Chapter {
+  start = @regions[id].journal_start
+  payload = frame.read(@file, start + position, start + journal_size) else fail @damaged(id)
+  position += frame.header_size + payload.size
+  bytes.try_decode<Chapter>(payload) else fail @damaged(id)
+}
+
 // Replaces `previous` with the island's next state, and adds the step's chapter if it has one. All
 // of that takes effect with the last write, or none of it does.
 pub fn World.save(self, previous: Saved, island: Island, chapter: Chapter?) {
