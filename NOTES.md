@@ -13,3 +13,8 @@
 4. An island that must wait for a missing neighbor says which one.
 5. The same seed tells the same story, however the processes are scheduled, paused or killed.
 6. An island never holds more voles than it has room for.
+
+## Other rules
+- A power cut is survived like a kill. A failed sync isn't, since the kernel may have dropped any
+  island's writes: the island stops, and advises a new world from the same plan. If the old one is
+  run on anyway, it tells the same story or is refused as damaged.

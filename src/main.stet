@@ -9,7 +9,7 @@ import ./plan_text { Mistake }
 import ./reports
 import ./runner { AlreadyRunning }
 import ./snapshot { Snapshot }
-import ./world { Unreadable, World }
+import ./world { SyncFailed, Unreadable, World }
 
 // Simulates voles on a chain of islands, each run by its own process in one shared file.
 data Islands { command: Command }
@@ -81,6 +81,7 @@ fn main() -> u8 {
       Unreadable(reason) => reason.explain()
       AlreadyRunning(island) => "{island.name} is already running"
       Discrepancy(found) => found.message
+      SyncFailed(failure) => failure.explain()
       Refusal(refusal) => refusal.message
     }
 

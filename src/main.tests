@@ -1,7 +1,8 @@
 // These tests run the real main on a simulated machine.
 import sim
 import server/scenarios {
-  CommandResult, HostProcess, main_host, read_file, run_command, start_command, wait, write_file,
+  CommandResult, HostProcess, main_host, power_loss, read_file, run_command, start_command, wait,
+  write_file,
 }
 import ./locks
 import ./model
@@ -183,18 +184,24 @@ test "a reader that goes away ends the tool quietly" with scenarios {
   })
 }
 
-test "every vole is in one place whenever the running islands are checked" with scenarios {
-  with_world(() => {
-    simulate(only: [], () => {
-      processes = [start("A"), start("B"), start("C")]
-      while processes.any(process => process.exit_code() is none) {
-        expect_every_vole_in_one_place()
-        wait(1ms)
-      }
-    })
-
-    expect_model_ending()
+fn check_while_running(names: [Str]) {
+  simulate(only: [], () => {
+    processes = names.map(name => start(name))
+    while processes.any(process => process.exit_code() is none) {
+      expect_every_vole_in_one_place()
+      wait(1ms)
+    }
   })
+
+  expect_model_ending()
+}
+
+test "every vole is in one place whenever the running islands are checked" with scenarios {
+  with_world(() => check_while_running(["A", "B", "C"]))
+}
+
+test "so it is in a run that's short enough to try in many orders" with scenarios {
+  with_world(short_plan, () => check_while_running(["A", "B"]))
 }
 
 test "check reports a damaged journal" with scenarios {
@@ -206,5 +213,101 @@ test "check reports a damaged journal" with scenarios {
     })
 
     expect run_command("check w") == refusal("B's region of the world file is damaged")
+  })
+}
+
+// It's short, so that the simulator can try a fault at every file operation. Voles cross both ways.
+const short_plan = """
+  seed 3
+  seasons 2
+  wanderlust 80
+  island A 12 10
+  island B 12 6
+  route A B 50
+  """
+
+// Runs the short plan's islands until they finish or something stops them. One that's left waiting
+// for the other is killed.
+fn run_short_plan() -> [HostProcess; 2] {
+  processes = [start("A"), start("B")]
+  for process in processes {
+    if process.wait_for_exit(2s) is none { process.signal(:kill) }
+  }
+
+  processes
+}
+
+// After writes that had been built on are lost, an island may refuse to go on, and leave the other
+// waiting. But it mustn't finish with another story.
+fn expect_model_ending_or_refusal() {
+  processes = run_short_plan()
+  was_refused = processes.any(process => process.stderr().ends_with("world file is damaged\n"))
+  main_host().run_function(() => {
+    world = World.open_to_read("w")
+    for id, process in processes {
+      if process.exit_code() == 0 {
+        expect world.load(id).island.residents == model.story(world.plan)[world.plan.seasons][id]
+      } else {
+        expect was_refused
+      }
+    }
+  })
+}
+
+test "a kill, a power cut or a failed write at any point loses no vole and changes no story"
+    with scenarios {
+  with_world(short_plan, () => {
+    processes = simulate(run_short_plan)
+    if processes.any(process => process.stderr().contains("The disk may have lost")) {
+      return expect_model_ending_or_refusal()
+    }
+
+    expect_every_vole_in_one_place()
+    run_to_end(["A", "B"])
+    power_loss()
+    expect_model_ending()
+  })
+}
+
+test "a crossing that's killed after its first save is finished by the sender" with scenarios {
+  with_world(short_plan, () => {
+    main_host().run_function(() => {
+      world = World.open_to_run("w")
+      for id in 0..2 {
+        var island = world.load(id).island
+        chapter = island.begin_season(world.plan)
+        world.save(world.load(id), island, chapter)
+      }
+
+      var receiver = world.load(1).island
+      chapter = receiver.receive(world.plan, world.load(0).island)
+      world.save(world.load(1), receiver, chapter)
+
+      // The file now lists these voles in both regions.
+      expect world.load(0).island.at_sea.any(migrant => receiver.residents.has(migrant.vole))
+    })
+
+    expect_every_vole_in_one_place()
+    _ = start("A")
+    wait(2s)
+    expect run_command("status w").stdout.lines()[1].starts_with("A          2/2")
+    expect_every_vole_in_one_place()
+    run_to_end(["B"])
+    wait(1s)
+    expect_model_ending()
+  })
+}
+
+test "a world that's interrupted as it's made is whole or is refused" with scenarios {
+  with_world(short_plan, () => {
+    made = simulate(() => run_command("new plan x"))
+    power_loss()
+    checked = run_command("check x")
+    if made.exit_code == 0 or checked.exit_code == 0 {
+      expect checked.stdout == "16 born - 0 dead = 16 alive, each in exactly one place\n"
+    } else {
+      expect checked == refusal("x: no such file or folder")
+        or checked == refusal("that isn't a whole world file")
+    }
   })
 }

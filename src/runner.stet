@@ -40,7 +40,7 @@ pub fn run(world: World, id: IslandId, options: Options) {
       :held_up(holdup) => wait.pause(world, holdup)
       :finished(population) => {
         wait.end(world)
-        world.file.sync()
+        world.sync()
         Console.print(
           "{name}: finished season {world.plan.seasons} with {population.with_noun("vole", "voles")}"
         )

@@ -28,6 +28,14 @@ pub fn Unreadable.explain(self) -> Text {
   }
 }
 
+// The kernel drops the writes that a failed sync couldn't save, any island's, though they still
+// read back for a while. No process can tell which they were, so all that's left is to warn of it.
+pub data SyncFailed { cause: Text }
+
+pub fn SyncFailed.explain(self) -> Text {
+  "{@cause}. The disk may have lost earlier seasons, so start again with a new world from the same plan"
+}
+
 // Creates the file, and fails if the name is taken.
 pub fn create(path: Path, plan: Plan) {
   header = concat([signature, frame.wrap(bytes.encode(plan))])
@@ -105,8 +113,12 @@ pub fn World.save(self, previous: Saved, island: Island, chapter: Chapter?) {
 
   // The sync comes before the write, because whoever wrote the states that this one builds on may
   // have been killed just afterward. A power cut mustn't keep this state and lose those.
-  @file.sync()
+  @sync()
   @write_slot(Saved { revision: previous.revision + 1, journal_size, island })
+}
+
+pub fn World.sync(self) {
+  @file.sync() catch e { fail SyncFailed { cause: e.unquoted() } }
 }
 
 fn World.write_slot(self, saved: Saved) {
