@@ -3,12 +3,14 @@ import cli
 import io
 import system
 import ./audit { Audit, Discrepancy }
+import ./chart_text
 import ./history
 import ./locks
 import ./plan_text { Mistake }
 import ./reports
 import ./runner { AlreadyRunning }
 import ./snapshot { Snapshot }
+import ./timeline
 import ./world { SyncFailed, Unreadable, World }
 
 // Simulates voles on a chain of islands, each run by its own process in one shared file.
@@ -20,6 +22,7 @@ type Command =
   | status(world: cli.File)  // show how far each island has got, and what it's waiting for
   | voles(world: cli.File)  // list every living vole and where it is
   | check(world: cli.File)  // account for every vole that was ever born
+  | chart(world: cli.File)  // chart extinctions and recolonizations
 
 data Run {
   pace: Pace = 0s,  // rest this long after each season, as in 500ms
@@ -61,11 +64,16 @@ fn check(world: World) {
   Console.print(audit.finish(snapshot.whereabouts()))
 }
 
+fn chart(world: World) {
+  io.write_stdout(chart_text.draw(timeline.read_all(world), world.plan.seasons))
+}
+
 fn perform(command: Command) {
   match command {
     :new(plan_file, world_file) => create(plan_file, world_file)
     :run(file, name, options) => run(file, name, options)
     :status(file) => status(World.open_to_read(file.path()))
+    :chart(file) => chart(World.open_to_read(file.path()))
     :check(file) => check(World.open_to_read(file.path()))
     :voles(file) => voles(World.open_to_read(file.path()))
   }

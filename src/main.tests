@@ -60,7 +60,11 @@ fn expect_model_ending() {
   main_host().run_function(() => {
     world = World.open_to_read("w")
     residents = List.filled_by(world.plan.sites.size, id => world.load(id).island.residents)
-    expect residents == model.story(world.plan)[world.plan.seasons]
+    story = model.story(world.plan)
+    expect residents == story[world.plan.seasons]
+    for id, island in timeline.read_all(world) {
+      expect island.seasons.map(census => census.population) == story.map(season => season[id].size)
+    }
   })
 }
 
@@ -310,4 +314,20 @@ test "a world that's interrupted as it's made is whole or is refused" with scena
         or checked == refusal("that isn't a whole world file")
     }
   })
+}
+
+test "a season isn't charted until its migrants have landed" with scenarios {
+  with_world(
+    "seed 2\nseasons 1\nsurvival 100\nwanderlust 100\nisland A 2 2\nisland B 900 1\nroute A B 1",
+    () => {
+      _ = start("A")
+      wait(1s)
+      expect run_command("chart w").stdout
+        .ends_with("\n\nThe vole is alive at season 0 of 1, with 3 voles on 2 of 2 islands.\n")
+      run_to_end(["B"])
+      expect run_command("chart w").stdout.ends_with(
+        "A: died out in 1\nThe vole survived to season 1, with 3 voles on 1 of 2 islands.\n"
+      )
+    },
+  )
 }

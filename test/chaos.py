@@ -56,7 +56,7 @@ def expect_message(world, name, text):
 
 def expect_same_story(world):
     # The files themselves differ, since a spare slot shows which of two crossings came first.
-    for command in ["voles", "check"]:
+    for command in ["voles", "check", "chart"]:
         assert islands(command, world) == islands(command, "calm"), command
 
 

@@ -1,0 +1,20 @@
+import ./samples { timeline_of }
+
+test "each island has a row, and a list of its turnings" {
+  expect draw([timeline_of([4, 8, 1, 0, 0, 3]), timeline_of([1, 1, 2, 4, 6, 7], "Å")], 5) == """
+    Holm  █▁×·▃
+    Å     ▁▂▄▆▇
+
+    Each column is 1 season. █ full  × died out  · empty
+
+    Holm: died out in 3, recolonized in 5
+    The vole survived to season 5, with 10 voles on 2 of 2 islands.
+
+    """
+}
+
+test "a long run is squeezed into 80 columns, and a short extinction still shows" {
+  var populations: List<Size> = List.filled(801, 8)
+  populations[20] = 0
+  expect draw([timeline_of(populations)], 800).lines()[0] == "Holm  █×" + "█".repeat(78)
+}

@@ -1,0 +1,97 @@
+// An island's history as a count for each season, and the extinctions and recolonizations in it.
+import ./history
+import ./island { Chapter }
+import ./snapshot { Snapshot }
+import ./world { World }
+
+pub data Census {
+  population: Size = 0,  // at the end of the season
+  born: Int = 0,
+  died: Int = 0,
+  left: Int = 0,
+  settled: Int = 0,
+  drowned: Int = 0,  // on their way here
+  turned_away: Int = 0,
+}
+
+// Has an entry for each season that's over, from season 0.
+pub data Timeline { name: Text, room: Int, seasons: List<Census> = [] }
+
+pub table Change | verb: Str {
+  extinction     | "died out"
+  colonization   | "colonized"
+  recolonization | "recolonized"
+}
+
+pub data Turning { season: Int, change: Change }
+
+pub fn read_all(world: World) -> List<Timeline> {
+  snapshot = Snapshot.read(world)
+  var timelines = world.plan.sites.map(site => Timeline { name: site.name, room: site.room })
+  history.each_chapter(world, snapshot, (id, chapter) => timelines[id].add(chapter))
+
+  // An empty island isn't extinct while this season's migrants may still arrive.
+  for id, region in snapshot.regions {
+    if not region.island.incoming.is_empty() {
+      timelines[id].seasons.truncate(region.island.season)
+    }
+  }
+
+  timelines
+}
+
+fn Timeline.add(edit self, chapter: Chapter) {
+  @seasons.grow_to(chapter.season + 1, Census {})
+  edit census = @seasons[chapter.season]
+  census.population = chapter.population
+  match chapter.event {
+    :ashore(ashore) => {
+      census.born += ashore.born.size
+      census.died += ashore.died.size
+      census.left += ashore.left.size
+    }
+    :landing(_, landing) => {
+      census.settled += landing.settled.size
+      census.drowned += landing.drowned.size
+      census.turned_away += landing.turned_away.size
+    }
+  }
+}
+
+pub fn Timeline.turnings(self) -> List<Turning> {
+  var turnings = List<Turning>()
+  for season in 1..@seasons.size {
+    (before, now) = (@seasons[season - 1].population, @seasons[season].population)
+    if before > 0 and now == 0 {
+      turnings.push(Turning { season, change: :extinction })
+    } else if before == 0 and now > 0 {
+      turnings.push(Turning {
+        season,
+        change: if turnings.is_empty() { :colonization } else { :recolonization },
+      })
+    }
+  }
+
+  turnings
+}
+
+// Answers the ecologist's question, as far as every island has got.
+pub fn verdict(timelines: [Timeline], planned_seasons: Int) -> Text {
+  latest =
+    (timelines.map(timeline => timeline.seasons.size).min() else panic("a plan has an island")) - 1
+  for season in 0..=latest {
+    if timelines.all(timeline => timeline.seasons[season].population == 0) {
+      return "The vole died out everywhere in season {season}."
+    }
+  }
+
+  voles = timelines.sum(timeline => timeline.seasons[latest].population).with_noun("vole", "voles")
+  occupied = timelines.count(timeline => timeline.seasons[latest].population > 0)
+  when = if latest == planned_seasons {
+    "survived to season {latest}"
+  } else {
+    "is alive at season {latest} of {planned_seasons}"
+  }
+
+  "The vole {when}, with {voles} on {occupied} of {timelines.size.with_noun("island", "islands")}."
+}
