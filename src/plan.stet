@@ -18,7 +18,7 @@ pub data Neighbor { id: IslandId, meters: Meters }
 // README.md says what each of these means.
 pub data Biology {
   survival: Percent = 80,
-  fertility: Percent = 60,
+  fertility: Percent = 80,
   wanderlust: Percent = 20,
   storms: Percent = 15,
   range: Meters = 400,
