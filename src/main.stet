@@ -3,6 +3,7 @@ import cli
 import io
 import system
 import ./audit { Audit, Discrepancy }
+import ./chart_svg
 import ./chart_text
 import ./history
 import ./locks
@@ -22,16 +23,22 @@ type Command =
   | status(world: cli.File)  // show how far each island has got, and what it's waiting for
   | voles(world: cli.File)  // list every living vole and where it is
   | check(world: cli.File)  // account for every vole that was ever born
-  | chart(world: cli.File)  // chart extinctions and recolonizations
+  | chart(world: cli.File, Chart)  // chart extinctions and recolonizations
 
 data Run {
   pace: Pace = 0s,  // rest this long after each season, as in 500ms
   verbose: Bool,    // print a line for each season
 }
 
+data Chart {
+  format: Format = :text,  // what to print
+}
+
+type Format = text | svg
 type Pace = Duration where it >= 0s
 
 Islands is cli.Cli { command as "COMMAND" }
+Chart is cli.Cli { format as "--format" }
 Run is cli.Cli { pace as "--pace TIME", verbose as "-v --verbose" }
 
 type Refusal { message: Text }
@@ -64,8 +71,12 @@ fn check(world: World) {
   Console.print(audit.finish(snapshot.whereabouts()))
 }
 
-fn chart(world: World) {
-  io.write_stdout(chart_text.draw(timeline.read_all(world), world.plan.seasons))
+fn chart(world: World, format: Format) {
+  timelines = timeline.read_all(world)
+  io.write_stdout(match format {
+    :text => chart_text.draw(timelines, world.plan.seasons)
+    :svg => chart_svg.draw(timelines, world.plan.seasons)
+  })
 }
 
 fn perform(command: Command) {
@@ -73,7 +84,7 @@ fn perform(command: Command) {
     :new(plan_file, world_file) => create(plan_file, world_file)
     :run(file, name, options) => run(file, name, options)
     :status(file) => status(World.open_to_read(file.path()))
-    :chart(file) => chart(World.open_to_read(file.path()))
+    :chart(file, options) => chart(World.open_to_read(file.path()), options.format)
     :check(file) => check(World.open_to_read(file.path()))
     :voles(file) => voles(World.open_to_read(file.path()))
   }

@@ -19,3 +19,4 @@ grep -q exists err
 wait $!
 grep -q 'A: finished season 40' a.out
 grep -q 'B: finished season 40' b.out
+"$PROGRAM" chart world --format svg | python3 -c 'import sys, xml.dom.minidom as d; d.parse(sys.stdin)'
