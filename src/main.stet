@@ -6,6 +6,7 @@ import ./audit { Audit, Discrepancy }
 import ./chart_svg
 import ./chart_text
 import ./history
+import ./life
 import ./locks
 import ./plan_text { Mistake }
 import ./reports
@@ -22,6 +23,7 @@ type Command =
   | run(world: cli.File, island: Text, Run)  // run one island, from where it left off
   | status(world: cli.File)  // show how far each island has got, and what it's waiting for
   | voles(world: cli.File)  // list every living vole and where it is
+  | life(world: cli.File, vole: Text)  // tell the life of one vole, such as Holm-12
   | check(world: cli.File)  // account for every vole that was ever born
   | chart(world: cli.File, Chart)  // chart extinctions and recolonizations
 
@@ -64,6 +66,18 @@ fn voles(world: World) {
   io.write_stdout(reports.voles(world.plan, Snapshot.read(world)))
 }
 
+fn tell_life(world: World, vole: Str) {
+  unknown = Refusal { message: "no vole has the number {vole}" }
+  number = life.parse_number(world.plan, vole) else fail unknown
+  var lines = List<Text>()
+  history.each_chapter(world, Snapshot.read(world), (id, chapter) => {
+    lines.append(life.events(world.plan, number, id, chapter))
+  })
+
+  if lines.is_empty() { fail unknown }
+  Console.print(lines.join("\n"))
+}
+
 fn check(world: World) {
   snapshot = Snapshot.read(world)
   var audit = Audit(world.plan)
@@ -85,6 +99,7 @@ fn perform(command: Command) {
     :run(file, name, options) => run(file, name, options)
     :status(file) => status(World.open_to_read(file.path()))
     :chart(file, options) => chart(World.open_to_read(file.path()), options.format)
+    :life(file, vole) => tell_life(World.open_to_read(file.path()), vole)
     :check(file) => check(World.open_to_read(file.path()))
     :voles(file) => voles(World.open_to_read(file.path()))
   }

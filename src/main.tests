@@ -316,18 +316,36 @@ test "a world that's interrupted as it's made is whole or is refused" with scena
   })
 }
 
+// Both of A's voles leave for B, and settle there.
+const exodus_plan = """
+  seed 2
+  seasons 1
+  survival 100
+  wanderlust 100
+  island A 2 2
+  island B 900 1
+  route A B 1
+  """
+
 test "a season isn't charted until its migrants have landed" with scenarios {
-  with_world(
-    "seed 2\nseasons 1\nsurvival 100\nwanderlust 100\nisland A 2 2\nisland B 900 1\nroute A B 1",
-    () => {
-      _ = start("A")
-      wait(1s)
-      expect run_command("chart w").stdout
-        .ends_with("\n\nThe vole is alive at season 0 of 1, with 3 voles on 2 of 2 islands.\n")
-      run_to_end(["B"])
-      expect run_command("chart w").stdout.ends_with(
-        "A: died out in 1\nThe vole survived to season 1, with 3 voles on 1 of 2 islands.\n"
-      )
-    },
-  )
+  with_world(exodus_plan, () => {
+    _ = start("A")
+    wait(1s)
+    expect run_command("chart w").stdout
+      .ends_with("\n\nThe vole is alive at season 0 of 1, with 3 voles on 2 of 2 islands.\n")
+    run_to_end(["B"])
+    expect run_command("chart w").stdout.ends_with(
+      "A: died out in 1\nThe vole survived to season 1, with 3 voles on 1 of 2 islands.\n"
+    )
+  })
+}
+
+test "life follows a vole from one island's journal to another's" with scenarios {
+  with_world(exodus_plan, () => {
+    run_to_end(["A", "B"])
+    expect run_command("life w A-2").stdout
+      == "season 0: released on A, male\nseason 1: left A for B\nseason 1: settled on B\n"
+    expect run_command("life w A-3") == refusal("no vole has the number A-3")
+    expect run_command("life w Z-1") == refusal("no vole has the number Z-1")
+  })
 }
