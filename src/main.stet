@@ -3,6 +3,7 @@ import cli
 import io
 import system
 import ./audit { Audit, Discrepancy }
+import ./chart_csv
 import ./chart_svg
 import ./chart_text
 import ./history
@@ -36,7 +37,7 @@ data Chart {
   format: Format = :text,  // what to print
 }
 
-type Format = text | svg
+type Format = text | svg | csv
 type Pace = Duration where it >= 0s
 
 Islands is cli.Cli { command as "COMMAND" }
@@ -89,6 +90,7 @@ fn chart(world: World, format: Format) {
   timelines = timeline.read_all(world)
   io.write_stdout(match format {
     :text => chart_text.draw(timelines, world.plan.seasons)
+    :csv => chart_csv.write(timelines)
     :svg => chart_svg.draw(timelines, world.plan.seasons)
   })
 }

@@ -349,3 +349,17 @@ test "life follows a vole from one island's journal to another's" with scenarios
     expect run_command("life w Z-1") == refusal("no vole has the number Z-1")
   })
 }
+
+test "the CSV has a row for each island and season" with scenarios {
+  with_world(exodus_plan, () => {
+    run_to_end(["A", "B"])
+    expect run_command("chart w --format csv").stdout == """
+      island,season,population,born,died,left,settled,drowned,turned_away
+      A,0,2,2,0,0,0,0,0
+      A,1,0,0,0,2,0,0,0
+      B,0,1,1,0,0,0,0,0
+      B,1,3,0,0,0,2,0,0
+
+      """
+  })
+}

@@ -56,8 +56,8 @@ def expect_message(world, name, text):
 
 def expect_same_story(world):
     # The files themselves differ, since a spare slot shows which of two crossings came first.
-    for command in ["voles", "check", "chart"]:
-        assert islands(command, world) == islands(command, "calm"), command
+    for command in [["voles"], ["check"], ["chart", "--format", "csv"]]:
+        assert islands(*command, world) == islands(*command, "calm"), command
 
 
 def run_calmly():
