@@ -18,6 +18,10 @@ pub data Landing {
   turned_away: List<Vole> = [],
 }
 
+pub spec fn Landing.deaths_of(self, vole: Vole) -> Int {
+  @drowned.count_of(vole) + @turned_away.count_of(vole)
+}
+
 pub type TimeOfYear = winter | spring | summer | autumn
 
 const lifespan = 8          // seasons
@@ -54,6 +58,24 @@ pub fn live(
   numbered: Size,
   edit residents: List<Vole>,
 ) -> Ashore {
+  // Each vole that was here or is born stays, dies or leaves, and only one of those.
+  claim every vole: Vole {
+    (old residents).count_of(vole) + result.born.count_of(vole)
+      == residents.count_of(vole)
+        + result.died.count_of(vole)
+        + result.left.count(migrant => migrant.vole == vole)
+  }
+
+  claim every index, pup in result.born {
+    pup.birthplace == id and pup.serial == numbered + index + 1
+  }
+
+  claim every migrant in result.left {
+    plan.neighbors(id).any(neighbor => neighbor.id == migrant.to)
+  }
+
+  claim residents.size <= max(plan.sites[id].room, (old residents).size)
+
   var rng = dice(plan, id, season, none)
   room = plan.sites[id].room
   died = die(edit rng, plan.biology, season, edit residents)
@@ -76,6 +98,12 @@ fn die(
   season: Season,
   edit residents: List<Vole>,
 ) -> List<Vole> {
+  claim every vole: Vole {
+    (old residents).count_of(vole) == residents.count_of(vole) + result.count_of(vole)
+  }
+
+  claim residents.size <= (old residents).size
+
   weather = if time_of_year(season) is not :winter {
     100
   } else if happens(edit rng, biology.storms, 100) {
@@ -126,6 +154,14 @@ fn leave(
   neighbors: [Neighbor],
   edit residents: List<Vole>,
 ) -> List<Migrant> {
+  claim every vole: Vole {
+    (old residents).count_of(vole)
+      == residents.count_of(vole) + result.count(migrant => migrant.vole == vole)
+  }
+
+  claim every migrant in result { neighbors.any(neighbor => neighbor.id == migrant.to) }
+  claim residents.size <= (old residents).size
+
   if neighbors.is_empty() { return [] }
 
   var staying = List<Vole>(), leaving = List<Migrant>()
@@ -164,6 +200,13 @@ pub fn land(
   population: Size,
   migrants: [Vole],
 ) -> Landing {
+  // Each migrant has exactly one fate.
+  claim every vole: Vole {
+    migrants.count_of(vole) == result.settled.count_of(vole) + result.deaths_of(vole)
+  }
+
+  claim population + result.settled.size <= max(plan.sites[id].room, population)
+
   var rng = dice(plan, id, season, from.id), landing = Landing {}
   room = plan.sites[id].room
   stamina = plan.biology.range * plan.biology.range
