@@ -20,6 +20,9 @@ pub type Island {
   pub readonly incoming: List<IslandId> = [],  // neighbors whose migrants have yet to be landed
   pub readonly outgoing: List<IslandId> = [],  // neighbors that have yet to be seen off
 }
+  // So a season can't end while any of its migrants are unaccounted for.
+  // allow(slow-guard): `outgoing` is no longer than the list of the island's neighbors.
+  claim every migrant in @at_sea { @outgoing.has(migrant.to) }
 
 pub Island is Bytes
 
@@ -68,14 +71,53 @@ pub fn Island.has_landed(self, sender: Island) -> Bool {
   @season > sender.season or (@season == sender.season and not @incoming.has(sender.id))
 }
 
+// How many times a vole counts as being in the water between two islands.
+spec fn in_water(vole: Vole, sender: Island, receiver: Island) -> Int {
+  is_pending = receiver.season < sender.season
+    or (receiver.season == sender.season and receiver.incoming.has(sender.id))
+  if is_pending {
+    sender.at_sea.count(migrant => migrant.to == receiver.id and migrant.vole == vole)
+  } else {
+    0
+  }
+}
+
 // Returns the voles that are swimming from this island to the receiver.
 pub fn Island.swimming_to(self, receiver: Island) -> List<Vole> {
+  claim every vole: Vole { result.count_of(vole) == in_water(vole, self, receiver) }
+
   if receiver.has_landed(self) { return [] }
   @at_sea.filter(migrant => migrant.to == receiver.id).map(migrant => migrant.vole)
 }
 
 pub fn Island.begin_season(edit self, plan: Plan) -> Chapter {
   require @next_step(plan) is some(:begin_season)
+
+  // Apart from births and deaths, each of the island's voles is now ashore or at sea.
+  claim result.event is :ashore(ashore) and every vole: Vole {
+    (old @residents).count_of(vole)
+        + (old @at_sea).count(migrant => migrant.vole == vole)
+        + ashore.born.count_of(vole)
+      == @residents.count_of(vole)
+        + @at_sea.count(migrant => migrant.vole == vole)
+        + ashore.died.count_of(vole)
+  }
+
+  // Those on their way here stay in the water.
+  claim every sender: Island, vole: Vole {
+    if plan.neighbors(@id).any(neighbor => neighbor.id == sender.id) {
+      in_water(vole, sender, self) == in_water(vole, sender, old self)
+    }
+  }
+
+  // No serial is ever used again.
+  claim result.event is :ashore(ashore)
+    and @numbered == old @numbered + ashore.born.size
+    and every index, pup in ashore.born {
+      pup.birthplace == @id and pup.serial == old @numbered + index + 1
+    }
+
+  claim @residents.size <= max(plan.sites[@id].room, (old @residents).size)
 
   @season += 1
   ashore = ecology.live(plan, @id, @season, @numbered, edit @residents)
@@ -95,6 +137,23 @@ pub fn Island.can_receive(self, sender: Island) -> Bool {
 pub fn Island.receive(edit self, plan: Plan, sender: Island) -> Chapter {
   require @can_receive(sender)
 
+  // This change alone takes each migrant out of the water, and onto the island or among the dead.
+  claim result.event is :landing(_, landing) and every vole: Vole {
+    (old @residents).count_of(vole) + in_water(vole, sender, old self)
+      == @residents.count_of(vole) + landing.deaths_of(vole)
+  }
+
+  claim every vole: Vole { in_water(vole, sender, self) == 0 }
+
+  // Every other crossing is as it was.
+  claim every other: Island, vole: Vole {
+    in_water(vole, self, other) == in_water(vole, old self, other)
+      and (other.id == sender.id or in_water(vole, other, self) == in_water(vole, other, old self))
+  }
+
+  claim @numbered == old @numbered
+  claim @residents.size <= max(plan.sites[@id].room, (old @residents).size)
+
   from = plan.neighbors(@id).first_where(neighbor => neighbor.id == sender.id)
     else panic("migrants only come from neighbors")
   landing = ecology.land(plan, @id, @season, from, @residents.size, sender.swimming_to(self))
@@ -105,6 +164,14 @@ pub fn Island.receive(edit self, plan: Plan, sender: Island) -> Chapter {
 
 pub fn Island.see_off(edit self, receiver: Island) {
   require receiver.has_landed(self)
+
+  // This change moves no vole, so it doesn't matter if a crash comes before it.
+  claim @residents == old @residents and @numbered == old @numbered
+  claim every other: Island, vole: Vole {
+    in_water(vole, other, self) == in_water(vole, other, old self)
+      and ((other.id == receiver.id and other != receiver)
+        or in_water(vole, self, other) == in_water(vole, old self, other))
+  }
 
   @at_sea.retain(migrant => migrant.to != receiver.id)
   @outgoing.retain(id => id != receiver.id)
