@@ -63,7 +63,32 @@ pub fn Island.partner(self) -> IslandId { @incoming.first() else @outgoing.first
 
 // Whether this island's next step, which involves `neighbor`, has to wait for it.
 pub fn Island.must_wait_for(self, neighbor: Island) -> Bool {
+  claim if result { progress(neighbor) < progress(self) }
+
   if @incoming.is_empty() { not neighbor.has_landed(self) } else { neighbor.season < @season }
+}
+
+// Counts half seasons. The second half begins once all of a season's migrants have been landed.
+spec fn progress(island: Island) -> Int {
+  2 * island.season + if island.incoming.is_empty() { 1 } else { 0 }
+}
+
+// Islands can't wait for each other in a ring, whatever state they're in.
+pub proof fn no_ring_of_waits(ring: [Island]) {
+  require ring.size > 0
+  require every at in 1..ring.size { ring[at - 1].must_wait_for(ring[at]) }
+
+  claim not ring[ring.size - 1].must_wait_for(ring[0])
+  claim progress(ring[ring.size - 1]) <= progress(ring[0])
+
+  if ring.size > 1 { no_ring_of_waits(ring[..ring.size - 1]) }
+}
+
+// Nor does anyone wait for an island that has finished, and whose process has ended.
+pub proof fn no_wait_for_the_finished(plan: Plan, island: Island, neighbor: Island) {
+  require island.season <= plan.seasons and neighbor.next_step(plan) is none
+
+  claim not island.must_wait_for(neighbor)
 }
 
 // Whether this island has dealt with the migrants of the sender's current season.

@@ -7,27 +7,38 @@ import ./world { World }
 // Another process has locked this island's region.
 pub data Busy { region: IslandId }
 
-// Runs `work` with the regions of an island and of its partner locked, which may be the same. Every
-// process locks the lower region first. If the second is busy it gives the first back, so that
-// nobody is held up by a process that is itself only waiting.
-pub fn with_regions<T: Owned, E>(
-  world: World,
-  id: IslandId,
-  partner: IslandId,
-  work: fn() -> T fails E,
-) -> T {
+// Locks the regions of an island and of its partner, which may be the same.
+pub fn lock_pair(world: World, id: IslandId, partner: IslandId) {
+  // Every process locks the lower region first.
+  claim before try_lock_region(_, next, _) {
+    every try_lock_region(_, earlier, _) returned _ { earlier < next }
+  }
+
+  // It locks no other region, so it holds up no crossing between two other islands.
+  claim before try_lock_region(_, region, _) { region == id or region == partner }
+
+  claim if succeeds {
+    try_lock_region(_, id, _) returned true
+      and try_lock_region(_, partner, _) returned true
+      and unlock_region never called
+  }
+
+  // If the second is busy it gives the first back, so nobody waits while holding a lock.
+  claim if fails Busy(_) {
+    after try_lock_region(_, region, _) returned true { unlock_region(_, region) returned _ }
+  }
+
   (low, high) = (min(id, partner), max(id, partner))
   if not try_lock_region(world, low, id) { fail Busy { region: low } }
   if high != low and not try_lock_region(world, high, id) {
     unlock_region(world, low)
     fail Busy { region: high }
   }
+}
 
-  // A failure here ends the process, which frees the locks.
-  outcome = work()
-  if high != low { unlock_region(world, high) }
-  unlock_region(world, low)
-  outcome
+pub fn unlock_pair(world: World, id: IslandId, partner: IslandId) {
+  if partner != id { unlock_region(world, partner) }
+  unlock_region(world, id)
 }
 
 // The lock runs on past the data, as far as its holder's name tag. So the one call that takes the

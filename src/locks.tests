@@ -11,11 +11,18 @@ fn two_processes() -> (World, World) {
   (World.of(io.open_to_write("w")), World.of(io.open_to_write("w")))
 }
 
+fn with_regions(world: World, id: IslandId, partner: IslandId, work: fn()) {
+  lock_pair(world, id, partner)
+  work()
+  unlock_pair(world, id, partner)
+}
+
 test "two crossings exclude each other just when they share an island" {
   (first, second) = two_processes()
   (a, b, c, d) = (each(0..4), each(0..4), each(0..4), each(0..4))
   with_regions(first, a, b, () => {
-    got_both = with_regions(second, c, d, () => true) catch Busy(_) { false }
+    var got_both = false
+    with_regions(second, c, d, () => got_both = true) catch Busy(_) {}
     expect got_both == (c != a and c != b and d != a and d != b)
   })
 

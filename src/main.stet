@@ -46,6 +46,12 @@ Run is cli.Cli { pace as "--pace TIME", verbose as "-v --verbose" }
 
 type Refusal { message: Text }
 
+// An island is only ever saved while its region is locked.
+claim before World.save(_, _, saved, _) inside runner.try_turn {
+  locks.unlock_region never called
+    and any locks.lock_pair(_, id, partner) returned _ { saved.id == id or saved.id == partner }
+}
+
 fn create(plan_file: cli.File, world_file: cli.File) {
   world.create(world_file.path(), plan_text.parse(io.read_text(plan_file.path())))
 }

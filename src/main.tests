@@ -147,13 +147,12 @@ test "a stalled crossing is named by those it holds up, and unrelated ones go on
   with_world("{plan_source}\nisland D 8 4\nisland E 8 4\nroute D E 100", () => {
     main_host().run_function(() => {
       world = World.open_to_run("w")
-      locks.with_regions(world, 2, 1, () => {
-        a = start("A")
-        run_to_end(["D", "E"])
-        wait(2s)
-        expect a.stderr() == "A: waiting for C, which is paused or slow and has B's region locked\n"
-        expect run_command("status w").stdout.contains("finished")
-      })
+      locks.lock_pair(world, 2, 1)
+      a = start("A")
+      run_to_end(["D", "E"])
+      wait(2s)
+      expect a.stderr() == "A: waiting for C, which is paused or slow and has B's region locked\n"
+      expect run_command("status w").stdout.contains("finished")
     })
   })
 }

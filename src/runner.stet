@@ -21,14 +21,7 @@ pub fn run(world: World, id: IslandId, options: Options) {
 
   var partner = id, wait = Wait(id, options.pace)
   loop {
-    turn = locks.with_regions(
-      world,
-      id,
-      partner,
-      () => take_turn(world, id, partner),
-    ) catch Busy(busy) {
-      :held_up(:locked(busy.region))
-    }
+    turn = try_turn(world, id, partner)
 
     // The locks are free again, so printing or sleeping here holds nobody up.
     match turn {
@@ -69,9 +62,19 @@ fn end_season(name: Str, chapter: Chapter, options: Options) {
   waiting.sleep(options.pace)
 }
 
+fn try_turn(world: World, id: IslandId, partner: IslandId) -> Turn {
+  locks.lock_pair(world, id, partner) catch Busy(busy) { return :held_up(:locked(busy.region)) }
+  turn = take_turn(world, id, partner)  // A failure here ends the process, which frees the locks.
+  locks.unlock_pair(world, id, partner)
+  turn
+}
+
 // Takes the island's next step, if that's with `partner`. The caller has locked both regions.
 // Nothing is remembered from one turn to the next, so a restart is just another turn.
 fn take_turn(world: World, id: IslandId, partner: IslandId) -> Turn {
+  claim before World.load(_, region) { region == id or region == partner }
+  claim before World.save(_, _, saved, _) { saved.id == id or saved.id == partner }
+
   own = world.load(id)
   step = own.island.next_step(world.plan) else return :finished(own.island.residents.size)
   if own.island.partner() != partner { return :moved(own.island.partner(), none) }
@@ -92,6 +95,14 @@ fn begin_season(world: World, own: Saved) -> Turn {
 
 // The crossing itself. The first save decides it, and the second only tidies up.
 fn receive(world: World, own: Saved, sender: Saved) -> Turn {
+  // The sender only forgets its migrants after a state that has landed them is saved.
+  claim before World.save(_, _, saved, _) {
+    saved.id == own.island.id
+      or any World.save(_, _, receiver, _) returned _ {
+        receiver.id == own.island.id and receiver.has_landed(sender.island)
+      }
+  }
+
   if own.island.must_wait_for(sender.island) { return held_up(own.island) }
   if not own.island.can_receive(sender.island) { fail world.damaged(own.island.id) }
 
