@@ -50,11 +50,18 @@ fn try_lock_region(world: World, id: IslandId, holder: IslandId) -> Bool {
 
 // Returns the island whose process has this region locked, if it's another process.
 pub fn holder(world: World, id: IslandId) -> IslandId? {
-  for tag in reverse 0..world.plan.sites.size {
-    if is_locked(world, world.regions[id].name_tags + tag) { return tag }
+  // The locked tags come first, so this searches for how many there are.
+  var low = 0, high = world.plan.sites.size
+  while low < high {
+    middle = (low + high) / 2
+    if is_locked(world, world.regions[id].name_tags + middle) {
+      low = middle + 1
+    } else {
+      high = middle
+    }
   }
 
-  none
+  if low > 0 { low - 1 } else { none }
 }
 
 // Readers share a region with each other, and keep islands out of it.

@@ -93,5 +93,5 @@ pub fn verdict(timelines: [Timeline], planned_seasons: Int) -> Text {
     "is alive at season {latest} of {planned_seasons}"
   }
 
-  "The vole {when}, with {voles} on {occupied} of {timelines.size.with_noun("island", "islands")}."
+  "The vole {when}, with {voles} on {occupied.with_commas()} of {timelines.size.with_noun("island", "islands")}."
 }

@@ -12,7 +12,7 @@ pub type Holdup =
   | locked(region: IslandId)
 
 const shortest_sleep = 200us
-const longest_sleep = 50ms
+const longest_sleep = 250ms
 
 // Islands wait for each other all the time, so a wait is only worth a message after this long.
 const patience = 1s
