@@ -35,6 +35,8 @@ pub type Event = ashore(Ashore) | landing(from: IslandId, Landing)
 pub Chapter is Bytes { is_saved = true }
 
 pub fn Island.found(plan: Plan, id: IslandId) -> (Island, Chapter) {
+  claim result.0.residents.size <= plan.sites[id].room
+
   founders = ecology.founders(plan, id)
   chapter = Chapter {
     season: 0,
@@ -116,7 +118,7 @@ pub fn Island.swimming_to(self, receiver: Island) -> List<Vole> {
 }
 
 pub fn Island.begin_season(edit self, plan: Plan) -> Chapter {
-  require @next_step(plan) is some(:begin_season)
+  proved require @next_step(plan) is some(:begin_season)
 
   // Apart from births and deaths, each of the island's voles is now ashore or at sea.
   claim result.event is :ashore(ashore) and every vole: Vole {
@@ -160,7 +162,7 @@ pub fn Island.can_receive(self, sender: Island) -> Bool {
 }
 
 pub fn Island.receive(edit self, plan: Plan, sender: Island) -> Chapter {
-  require @can_receive(sender)
+  proved require @can_receive(sender)
 
   // This change alone takes each migrant out of the water, and onto the island or among the dead.
   claim result.event is :landing(_, landing) and every vole: Vole {
@@ -188,7 +190,7 @@ pub fn Island.receive(edit self, plan: Plan, sender: Island) -> Chapter {
 }
 
 pub fn Island.see_off(edit self, receiver: Island) {
-  require receiver.has_landed(self)
+  proved require receiver.has_landed(self)
 
   // This change moves no vole, so it doesn't matter if a crash comes before it.
   claim @residents == old @residents and @numbered == old @numbered

@@ -63,6 +63,11 @@ fn end_season(name: Str, chapter: Chapter, options: Options) {
 }
 
 fn try_turn(world: World, id: IslandId, partner: IslandId) -> Turn {
+  // So an island holds no region while it waits or rests.
+  claim if succeeds {
+    after locks.lock_pair(_, _, _) returned _ { locks.unlock_pair(_, id, partner) returned _ }
+  }
+
   locks.lock_pair(world, id, partner) catch Busy(busy) { return :held_up(:locked(busy.region)) }
   turn = take_turn(world, id, partner)  // A failure here ends the process, which frees the locks.
   locks.unlock_pair(world, id, partner)
@@ -87,6 +92,8 @@ fn take_turn(world: World, id: IslandId, partner: IslandId) -> Turn {
 }
 
 fn begin_season(world: World, own: Saved) -> Turn {
+  proved require own.island.next_step(world.plan) is some(:begin_season)
+
   var island = own.island
   chapter = island.begin_season(world.plan)
   world.save(own, island, chapter)
@@ -117,6 +124,8 @@ fn receive(world: World, own: Saved, sender: Saved) -> Turn {
 // This only gets past the wait if the receiver's process died between the two saves of a crossing.
 // Otherwise that process has seen the migrants off already.
 fn see_off(world: World, own: Saved, receiver: Saved) -> Turn {
+  proved require own.island.incoming.is_empty()
+
   if own.island.must_wait_for(receiver.island) { return held_up(own.island) }
 
   var island = own.island
