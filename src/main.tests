@@ -1,4 +1,5 @@
 // These tests run the real main on a simulated machine.
+import io
 import sim
 import server/scenarios {
   CommandResult, HostProcess, main_host, power_loss, read_file, run_command, start_command, wait,
@@ -360,5 +361,15 @@ test "the CSV has a row for each island and season" with scenarios {
       B,1,3,0,0,0,2,0,0
 
       """
+  })
+}
+
+test "an island stops if its world file is removed" with scenarios {
+  with_world("seed 1\nseasons 5\nisland A 5 1", () => {
+    process = start_command("run w A --pace 1m")
+    wait(1s)
+    main_host().run_function(() => io.remove("w"))
+    expect process.wait_for_exit(2m) == 1
+    expect process.stderr() == "islands: w: no such file or folder\n"
   })
 }

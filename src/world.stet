@@ -118,7 +118,11 @@ pub fn World.save(self, previous: Saved, island: Island, chapter: Chapter?) {
 }
 
 pub fn World.sync(self) {
-  @file.sync() catch e { fail SyncFailed { cause: e.unquoted() } }
+  @file.sync() catch e {
+    // Someone has removed the file, and the disk isn't at fault.
+    if e.reason is :missing { fail e }
+    fail SyncFailed { cause: e.unquoted() }
+  }
 }
 
 fn World.write_slot(self, saved: Saved) {
