@@ -1,0 +1,43 @@
+#!/bin/sh
+# Runs the largest islands, and the most islands, that a plan allows.
+set -eu
+
+run_plan() {
+  rm -f world
+  "$PROGRAM" new plan world
+  processes=""
+  for island in $(awk '$1 == "island" { print $2 }' plan); do
+    "$PROGRAM" run world "$island" > /dev/null 2>> messages &
+    processes="$processes $!"
+  done
+  trap 'kill $processes 2> /dev/null; grep -v waiting messages' EXIT
+  for process in $processes; do wait "$process"; done
+  trap - EXIT
+
+  "$PROGRAM" check world | grep -q 'each in exactly one place'
+  "$PROGRAM" chart world | grep -q 'The vole survived'
+}
+
+# Every vole leaves at once, and the islands fill up again while they're at sea.
+cat > plan <<END
+seed 1
+seasons 4
+survival 100
+fertility 100
+wanderlust 100
+range 40000000
+island A 100000 100000
+island B 100000 100000
+island C 100000 100000
+route A B 1
+route B C 1
+route C A 1
+END
+run_plan
+
+awk 'BEGIN {
+  print "seed 1\nseasons 1"
+  for (i = 0; i < 1000; i++) print "island I" i, 20, 10
+  for (i = 1; i < 1000; i++) print "route I" (i - 1), "I" i, 100
+}' > plan
+run_plan
