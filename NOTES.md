@@ -18,3 +18,13 @@
 - A power cut is survived like a kill. A failed sync isn't, since the kernel may have dropped any
   island's writes: the island stops, and advises a new world from the same plan. If the old one is
   run on anyway, it tells the same story or is refused as damaged.
+- An island waits for as long as it takes. It says why after a second, and again only if the reason
+  changes. For a neighbor that's running, it allows its own `--pace` on top of that second.
+- A second process for an island that's running tries for a second, and then exits with 1.
+- A chart shows only the seasons that an island has finished. Its verdict stops at the slowest island.
+- An island that began empty is "colonized" the first time, and not "recolonized".
+- In the CSV, season 0 counts the founders as born. Migrants that drown or are turned away count
+  for the island that they were swimming to.
+- A `new` that's killed leaves a file that every command refuses, and that has to be removed by hand.
+- `new` fails if the worst case for the plan is larger than the file system allows a file to be.
+- The world file needs a local file system. Locks and caches on a network's aren't supported.
