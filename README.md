@@ -70,7 +70,7 @@ The file is sparse: `ls` shows room for the worst case, and `du` what's used.
 - A season's deaths, births and departures, and each of a crossing's two changes, lose no vole and
   double none. Each pup gets its island's next serial. No island goes over its room.
 - In a crossing, the sender's list is only cleared after the receiver's change has been saved.
-- An island is only saved while its region is locked. A step locks just its own two regions, the
+- A running island only saves a region that it has locked. A step locks just its own two regions, the
   lower first, and keeps neither if it can't get both, or once it's over.
 - Islands never wait for each other's progress in a ring, or for an island that has finished.
 
