@@ -1,9 +1,11 @@
 // These tests run the real main on a simulated machine.
+import codec
 import io
+import sha256
 import sim
 import server/scenarios {
-  CommandResult, HostProcess, main_host, power_loss, read_file, run_command, start_command, wait,
-  write_file,
+  CommandResult, HostProcess, main_host, power_loss, read_file, read_file_bytes, run_command,
+  start_command, wait, write_file,
 }
 import ./locks
 import ./model
@@ -371,5 +373,39 @@ test "an island stops if its world file is removed" with scenarios {
     main_host().run_function(() => io.remove("w"))
     expect process.wait_for_exit(2m) == 1
     expect process.stderr() == "islands: w: no such file or folder\n"
+  })
+}
+
+// It has enough voles that a change of one point in any rate shows, and A has a storm in season 12.
+const pinned_plan = """
+  seed 8
+  seasons 13
+  island A 1500 1000
+  island B 600 0
+  island C 300 200
+  route A B 300
+  route B C 300
+  route A C 700
+  """
+
+fn digest(bytes: [u8]) -> Text { codec.hex(sha256.sha256(bytes)) }
+
+// A world may be begun by one build and finished by another. So if this test fails, either undo the
+// change, or give world.stet a new `signature` along with the new values here.
+test "a file with this signature always has the same layout, and a seed the same story"
+    with scenarios {
+  with_world(pinned_plan, () => {
+    fresh = read_file_bytes("w") else panic("the world has been made")
+    expect fresh.starts_with("islands 1\n") and fresh.size == 5_020_676
+    expect digest(fresh) == "12aee86b3f536d756b042ce2c6bd0a6ba8de9ebbacbf73195d20337e9d4218ec"
+
+    run_to_end(["A", "B", "C"])
+    expect run_command("chart w --format csv").stdout
+        .lines()
+        .filter(row => row[1..].starts_with(",12,"))
+      == ["A,12,144,0,940,6,13,15,1", "B,12,286,0,159,36,6,7,4", "C,12,150,0,90,18,5,4,5"]
+    expect run_command("check w").stdout.starts_with("8618 born - 7821 dead = 797 alive")
+    expect digest(run_command("voles w").stdout)
+      == "4c7a4acaf351648c032a33b4495963a3111c15e740b5ef53068d61a360c761cc"
   })
 }
