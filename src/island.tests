@@ -1,5 +1,6 @@
 import random
 import ./model
+import ./plan { Biology }
 
 // All the islands in memory, and every vole that the chapters say is alive.
 type Archipelago { plan: Plan, islands: List<Island> = [], living: Set<Vole> = Set() }
@@ -62,9 +63,7 @@ fn Archipelago.check_places(self) {
   expect found.size == @living.size and Set.of(found) == @living
 }
 
-test "in any order, with crashes, each vole is in one place and the story is the same" (seed: Int) {
-  var rng = random.new(seed)
-  plan = model.random_plan(edit rng)
+fn run_in_any_order(edit rng: random.Rng, plan: Plan) {
   var all = Archipelago(plan)
   loop {
     movable = all.islands.map(island => island.id).filter(id => all.can_move(id))
@@ -74,5 +73,17 @@ test "in any order, with crashes, each vole is in one place and the story is the
 
   // Nobody can move, so unless they've all finished, that's a deadlock.
   expect all.islands.all(island => island.next_step(plan) is none and island.at_sea == [])
-  expect all.islands.map(island => island.residents) == model.story(plan)[plan.seasons]
+  expect all.islands.map(island => island.residents) == model.ending(plan)
+}
+
+test "in any order, with crashes, each vole is in one place and the story is the same" (seed: Int) {
+  var rng = random.new(seed)
+  plan = model.random_plan(edit rng)
+  run_in_any_order(edit rng, plan)
+}
+
+test "so it is for any seed and any biology" (seed: Int, biology: Biology) {
+  var rng = random.new(seed)
+  plan = model.random_plan(edit rng)
+  run_in_any_order(edit rng, Plan { ..plan, seed, biology })
 }

@@ -64,9 +64,9 @@ fn expect_model_ending() {
     world = World.open_to_read("w")
     residents = List.filled_by(world.plan.sites.size, id => world.load(id).island.residents)
     story = model.story(world.plan)
-    expect residents == story[world.plan.seasons]
+    expect residents == story[world.plan.seasons].map(outcome => outcome.residents)
     for id, island in timeline.read_all(world) {
-      expect island.seasons.map(census => census.population) == story.map(season => season[id].size)
+      expect island.seasons == story.map(season => season[id].census)
     }
   })
 }
@@ -252,7 +252,7 @@ fn expect_model_ending_or_refusal() {
     world = World.open_to_read("w")
     for id, process in processes {
       if process.exit_code() == 0 {
-        expect world.load(id).island.residents == model.story(world.plan)[world.plan.seasons][id]
+        expect world.load(id).island.residents == model.ending(world.plan)[id]
       } else {
         expect was_refused
       }
@@ -407,5 +407,6 @@ test "a file with this signature always has the same layout, and a seed the same
     expect run_command("check w").stdout.starts_with("8618 born - 7821 dead = 797 alive")
     expect digest(run_command("voles w").stdout)
       == "4c7a4acaf351648c032a33b4495963a3111c15e740b5ef53068d61a360c761cc"
+    expect_model_ending()
   })
 }
