@@ -33,12 +33,24 @@ const largest_litter = 5
 // Season 1 is a spring.
 pub fn time_of_year(season: Season) -> TimeOfYear { TimeOfYear.all[season % 4] }
 
+// A step that rolls dice: a season ashore, or the landing of a sender's migrants.
+pub data Occasion { id: IslandId, season: Season, sender: IslandId? }
+
 // Each island has its own dice for each season, and for each landing in that season. So nothing
 // depends on the order in which the processes run, and a step that's repeated after a crash turns
 // out the same.
-fn dice(plan: Plan, id: IslandId, season: Season, sender: IslandId?) -> random.Rng {
-  purpose = sender else max_islands
-  random.stream(plan.seed, (season * max_islands + id) * (max_islands + 1) + purpose)
+fn dice(plan: Plan, occasion: Occasion) -> random.Rng {
+  random.stream(plan.seed, stream_number(occasion))
+}
+
+fn stream_number(occasion: Occasion) -> Int {
+  purpose = occasion.sender else max_islands
+  (occasion.season * max_islands + occasion.id) * (max_islands + 1) + purpose
+}
+
+// No two islands, seasons or landings share a stream of the seed.
+pub proof fn dice_are_never_shared(first: Occasion, second: Occasion) {
+  claim (stream_number(first) == stream_number(second)) == (first == second)
 }
 
 fn happens(edit rng: random.Rng, times: Int, out_of: Int) -> Bool { rng.below(out_of) < times }
@@ -76,7 +88,16 @@ pub fn live(
 
   claim residents.size <= max(plan.sites[id].room, (old residents).size)
 
-  var rng = dice(plan, id, season, none)
+  // No vole outlives eight seasons.
+  claim every vole in residents { season - vole.born < 8 }
+  claim every migrant in result.left { season - migrant.vole.born < 8 }
+
+  // Pups need a male, never come in winter, and are at most five to a female.
+  claim result.born.is_empty()
+    or (season % 4 != 0 and (old residents).any(vole => not vole.is_female))
+  claim result.born.size <= 5 * (old residents).count(vole => vole.is_female)
+
+  var rng = dice(plan, Occasion { id, season, sender: none })
   room = plan.sites[id].room
   died = die(edit rng, plan.biology, season, edit residents)
   pups = count_pups(edit rng, plan.biology, season, room, residents)
@@ -103,6 +124,7 @@ fn die(
   }
 
   claim residents.size <= (old residents).size
+  claim residents.count(vole => vole.is_female) <= (old residents).count(vole => vole.is_female)
 
   weather = if time_of_year(season) is not :winter {
     100
@@ -133,6 +155,8 @@ fn count_pups(
   room: Int,
   adults: [Vole],
 ) -> Int {
+  claim result <= 5 * adults.count(vole => vole.is_female)
+
   if time_of_year(season) is :winter or adults.all(vole => vole.is_female) { return 0 }
 
   free = room - adults.size
@@ -207,7 +231,8 @@ pub fn land(
 
   claim population + result.settled.size <= max(plan.sites[id].room, population)
 
-  var rng = dice(plan, id, season, from.id), landing = Landing {}
+  var rng = dice(plan, Occasion { id, season, sender: from.id })
+  var landing = Landing {}
   room = plan.sites[id].room
   stamina = plan.biology.range * plan.biology.range
   for vole in migrants {

@@ -74,3 +74,32 @@ test "another seed gives another season" {
   expect first_season(plan) == first_season(plan)
   expect first_season(plan) != first_season(Plan { ..plan, seed: 6 })
 }
+
+test "a litter has two to five pups" {
+  pair = plan_with(2, "survival 100\nfertility 100")
+  sizes = List.filled_by(200, seed => first_season(Plan { ..pair, seed }).born.size)
+  expect Set.of(sizes) == Set.of([2, 3, 4, 5])
+}
+
+test "twin islands have their own storms, in each winter" {
+  twins =
+    plan_text.parse("seed 1\nseasons 400\nsurvival 100\nstorms 50\nisland A 40 0\nisland B 40 0")
+  weather = List.filled_by(100, year => (has_storm(twins, 0, year), has_storm(twins, 1, year)))
+  storms = (each(false, true), each(false, true))
+  expect is_about(weather.count(winter => winter == storms), 25)
+}
+
+// A storm kills 34 of 40 voles on average, and any other winter 6.
+fn has_storm(plan: Plan, id: IslandId, year: Int) -> Bool {
+  winter = 4 * (year + 1)
+  var voles = List.filled(40, Vole { birthplace: id, serial: 1, born: winter - 1, is_female: true })
+  live(plan, id, winter, 40, edit voles).died.size > 20
+}
+
+test "the same migrants fare differently on another island, in another season or from elsewhere" {
+  plan = plan_with(100)
+  migrants = founders(plan, 0)
+  (id, season, from) = each((2, 1, 0), (1, 2, 0), (1, 1, 2))
+  expect land(plan, id, season, Neighbor { id: from, meters: 400 }, 0, migrants)
+    != land(plan, 1, 1, Neighbor { id: 0, meters: 400 }, 0, migrants)
+}
