@@ -5,7 +5,7 @@ import ./frame
 import ./locks
 import ./plan { IslandId }
 import ./waiting
-import ./world { Saved, World }
+import ./world { Saved, Unreadable, World }
 
 pub data Snapshot { regions: List<Saved> }
 
@@ -17,16 +17,39 @@ pub fn Snapshot.read(world: World) -> Snapshot {
   count = world.plan.sites.size
   loop {
     for id in 0..count { _ = locks.try_lock_to_read(world, id) }
-    before = stamps(world)
-    var regions = List<Saved>()
-    for id in 0..count { regions.push(world.load(id)) }
-    if stamps(world) == before {
+    if try_read(world) is some(snapshot) {
       for id in 0..count { locks.unlock_region(world, id) }
-      return Snapshot { regions }
+      return snapshot
     }
 
     waiting.sleep(1ms)
   }
+}
+
+// Returns none if an island was saved during the reading.
+fn try_read(world: World) -> Snapshot? {
+  // A reading is only accepted if the stamps were the same before its first load and after its
+  // last.
+  claim before World.load(_, _) { stamps returned _ }
+  claim if succeeds and result is not none {
+    after World.load(_, _) returned _ { stamps returned _ } and every stamps(_) returned first {
+      every stamps(_) returned second { first == second }
+    }
+  }
+
+  before = stamps(world)
+  var regions = List<Saved>()
+  for id in 0..world.plan.sites.size {
+    saved = world.load(id) catch Unreadable(damage) {
+      // An island that overwrites each slot just as it's being read makes both look torn.
+      if stamps(world) == before { fail damage }
+      return none
+    }
+
+    regions.push(saved)
+  }
+
+  if stamps(world) == before { Snapshot { regions } } else { none }
 }
 
 fn stamps(world: World) -> List<List<u8>?> {

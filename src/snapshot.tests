@@ -1,0 +1,98 @@
+import system { FakeDisk, OpenFile }
+import ./island { Island }
+import ./plan_text
+
+with Fs, Disk, FileInfo, FileControl = FakeDisk.new()
+
+// Makes a world in which voles cross both ways.
+fn two_islands() -> World {
+  sites = "island A 12 10\nisland B 12 6\nroute A B 50"
+  world.create("w", plan_text.parse("seed 3\nseasons 3\nwanderlust 80\n{sites}"))
+  World.open_to_run("w")
+}
+
+// Makes one save, as the first island that needn't wait. Returns false if both have finished.
+fn World.take_a_step(self) -> Bool {
+  for id in 0..2 {
+    (own, other) = (@load(id), @load(1 - id).island)
+    var island = copy own.island
+    step = island.next_step(@plan) else continue
+    if step is not :begin_season and island.must_wait_for(other) { continue }
+    chapter = match step {
+      :begin_season => some(island.begin_season(@plan))
+      :receive(_) => some(island.receive(@plan, other))
+      :see_off(_) => {
+        island.see_off(other)
+        none
+      }
+    }
+
+    @save(own, island, chapter)
+    return true
+  }
+
+  false
+}
+
+// The file and the islands in it, between two saves.
+type Instant { file: List<u8>, islands: List<Island> }
+
+fn record_a_run() -> List<Instant> {
+  world = two_islands()
+  var run = List<Instant>()
+  loop {
+    run.push(Instant {
+      file: Fs.files["w"],
+      islands: List.filled_by(2, id => world.load(id).island),
+    })
+
+    if not world.take_a_step() { return run }
+  }
+}
+
+type Burst = Int where 0 <= it <= 8
+
+// Plays a run back to a reader whose locks came too late to stop it. `bursts` says how many saves
+// the islands make before each read.
+type Playback { run: List<Instant>, bursts: List<Burst>, now: Size = 0 }
+
+Playback is Disk {
+  fn read_at(edit self, _file: OpenFile, at: Int, edit into: [u8]) -> Disk.read_at {
+    if not @bursts.is_empty() { @now = min(@now + @bursts.remove(0), @run.size - 1) }
+    for index in 0..into.size { into[index] = @run[@now].file[at + index] }
+    :ok(into.size)
+  }
+
+  forward open, open_like, open_to_change, open_above, save_target, draft, draft_in_turn, draft_like
+  forward create_to_replace, publish, copy_range, read_at_yielding, write_at, sync, sync_yielding
+  forward resize, reserve, truncate_and_reopen, size, stat_file, lock, is_locked, sync_parent
+  forward unlink, keep_open, free_space, close, real_path
+}
+
+fn expect_one_instant(bursts: [Burst]) {
+  var disk = Playback { run: record_a_run(), bursts }
+  reader = World.open_to_read("w")
+  snapshot = with Disk = edit disk { Snapshot.read(reader) }
+  seen = snapshot.regions.map(region => region.island)
+  expect disk.run[..disk.now + 1].any(instant => instant.islands == seen)
+}
+
+fn repeated(reads: Size, saves: Burst) -> List<Burst> { List.filled(reads, saves) }
+
+test "a reading is of one instant, wherever the reader is interrupted" {
+  expect_one_instant(repeated(each(0..20), 0) + repeated(1, each(1..=8)))
+}
+
+test "a region that's saved again while each of its slots is being read isn't called damaged" {
+  expect_one_instant(repeated(each(0..12), 0) + repeated(4, each(1..=6)))
+}
+
+test "a reading is of one instant, however often the reader is interrupted" (bursts: List<Burst>) {
+  expect_one_instant(bursts)
+}
+
+test "a region that really is damaged is reported" {
+  world = two_islands()
+  world.file.write_at(world.regions[1].slot(0) + 9, "?")
+  expect Snapshot.read(world) fails Unreadable(e) and e == :damaged("B")
+}
