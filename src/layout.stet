@@ -21,6 +21,21 @@ pub data Region { start: Int, slot_size: Int, journal_start: Int, name_tags: Int
 pub fn Region.slot(self, index: Int) -> Int { @start + index * @slot_size }
 
 pub fn regions(plan: Plan, header_size: Size) -> List<Region> {
+  // The regions come after the header and never overlap, and nor do the parts of one.
+  claim result.size == plan.sites.size
+  claim every region in result {
+    header_size <= region.start
+      and region.start < region.start + 2 * region.slot_size == region.journal_start
+      and region.journal_start < region.name_tags
+      and region.name_tags + plan.sites.size == region.presence
+  }
+
+  claim every later in 0..result.size {
+    every earlier in 0..later { result[earlier].presence < result[later].start }
+  }
+
+  claim every region in result { region.start % 4096 == 0 and region.slot_size % 4096 == 0 }
+
   var all = List<Region>(), start = header_size.round_up(block_size)
   for id in 0..plan.sites.size {
     slot_size = largest_state(plan, id).round_up(block_size)

@@ -63,31 +63,78 @@ data IslandFields is Bytes {
   outgoing: List<IslandId>,
 }
 
-test "the largest values fit the sizes that the layout allows for them" {
-  count = each(0, 1, 1000)
-  vole = Vole { birthplace: 999, serial: 1 << 34, born: 100_000, is_female: true }
-  (voles, migrants) = (List.filled(count, vole), List.filled(count, Migrant { vole, to: 999 }))
-  events: List<Event> = [
-    :ashore(Ashore { died: voles, born: voles, left: migrants }),
-    :landing(999, Landing { settled: voles, drowned: voles, turned_away: voles }),
-  ]
-  for event in events {
-    framed = frame.wrap(bytes.encode(Chapter { season: 100_000, population: 100_000, event }))
-    expect framed.size <= layout.overhead + 3 * count * layout.vole_size
-  }
+// No vole takes more bytes than this one.
+const largest_vole = Vole { birthplace: 999, serial: 1 << 34, born: 100_000, is_female: true }
 
-  neighbors: List<IslandId> = List.filled(count, 999)
+fn largest_voles(count: Int) -> List<Vole> { List.filled(count, largest_vole) }
+
+fn largest_migrants(count: Int) -> List<Migrant> {
+  List.filled(count, Migrant { vole: largest_vole, to: 999 })
+}
+
+fn largest_chapter(take event: Event) -> Chapter {
+  Chapter { season: 100_000, population: 100_000, event }
+}
+
+// This many voles die, are born and leave.
+fn busiest_season(count: Int) -> Event {
+  voles = largest_voles(count)
+  :ashore(Ashore { died: voles, born: voles, left: largest_migrants(count) })
+}
+
+// This many voles are on the island, and as many are at sea.
+fn largest_state(id: IslandId, count: Int, neighbors: Int) -> Saved {
   fields = IslandFields {
-    id: 999,
+    id,
     season: 100_000,
     numbered: 1 << 34,
-    residents: voles,
-    at_sea: migrants,
-    incoming: neighbors,
-    outgoing: neighbors,
+    residents: largest_voles(count),
+    at_sea: largest_migrants(if neighbors > 0 { count } else { 0 }),
+    incoming: List.filled(neighbors, 999),
+    outgoing: List.filled(neighbors, 999),
   }
 
   island = bytes.try_decode<Island>(bytes.encode(fields)) else panic("the fields are an Island's")
-  framed = frame.wrap(bytes.encode(Saved { revision: 1 << 56, journal_size: 1 << 56, island }))
+  Saved { revision: 1 << 56, journal_size: 1 << 56, island }
+}
+
+test "the largest values fit the sizes that the layout allows for them" {
+  count = each(0, 1, 2, 1000)
+  voles = largest_voles(count)
+  events: List<Event> = [
+    busiest_season(count),
+    :landing(999, Landing { settled: voles, drowned: voles, turned_away: voles }),
+  ]
+  for event in events {
+    framed = frame.wrap(bytes.encode(largest_chapter(event)))
+    expect framed.size <= layout.overhead + 3 * count * layout.vole_size
+  }
+
+  framed = frame.wrap(bytes.encode(largest_state(999, count, neighbors: count)))
   expect framed.size <= layout.overhead + count * (2 * layout.vole_size + layout.neighbor_size)
+}
+
+// Makes a world whose first island has a route to each of the others.
+fn star_world(room: Int, neighbors: Int, their_room: Int) -> World {
+  var text = "seed 1\nseasons 9\nisland Hub {room} 0\n"
+  for id in 0..neighbors { text.add("island I{id} {their_room} 0\nroute Hub I{id} 1\n") }
+  create("w", plan_text.parse(text))
+  World.open_to_run("w")
+}
+
+test "a region holds the worst that every season could bring, whatever its neighbors' sizes" {
+  (room, neighbors, their_room) =
+    each((1, 0, 1), (1, 1, 2000), (1, 4, 300), (1, 60, 1), (2000, 1, 1), (300, 2, 300))
+  world = star_world(room, neighbors, their_room)
+  arrivals = largest_chapter(:landing(999, Landing { turned_away: largest_voles(their_room) }))
+  founders = largest_chapter(:ashore(Ashore { born: largest_voles(room) }))
+  var size = world.write_chapter(0, 0, founders)
+  for _ in 0..world.plan.seasons {
+    size = world.write_chapter(0, size, largest_chapter(busiest_season(room)))
+    for _ in 0..neighbors { size = world.write_chapter(0, size, arrivals) }
+  }
+
+  region = world.regions[0]
+  expect region.journal_start + size <= region.name_tags
+  expect frame.wrap(bytes.encode(largest_state(0, room, neighbors))).size <= region.slot_size
 }

@@ -1,5 +1,5 @@
 #!/bin/sh
-# Runs the largest islands, and the most islands, that a plan allows.
+# Runs the largest islands, the most unequal islands, and the most islands that a plan allows.
 set -eu
 
 run_plan() {
@@ -34,6 +34,20 @@ route B C 1
 route C A 1
 END
 run_plan
+
+# All of the largest island's voles swim for the smallest, whose journal has to record them.
+cat > plan <<END
+seed 1
+seasons 1
+survival 100
+wanderlust 100
+range 40000000
+island Huge 100000 100000
+island Tiny 1 0
+route Huge Tiny 1
+END
+run_plan
+"$PROGRAM" chart world --format csv | grep -qx 'Tiny,1,1,0,0,0,1,0,99999'
 
 awk 'BEGIN {
   print "seed 1\nseasons 1"
