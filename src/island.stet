@@ -34,7 +34,13 @@ pub type Event = ashore(Ashore) | landing(from: IslandId, Landing)
 
 pub Chapter is Bytes { is_saved = true }
 
+// Whether the chapter has the season and the population that the island was left with.
+pub spec fn Chapter.describes(self, island: Island) -> Bool {
+  @season == island.season and @population == island.residents.size
+}
+
 pub fn Island.found(plan: Plan, id: IslandId) -> (Island, Chapter) {
+  claim result.1.describes(result.0)
   claim result.0.residents.size <= plan.sites[id].room
 
   founders = ecology.founders(plan, id)
@@ -120,6 +126,8 @@ pub fn Island.swimming_to(self, receiver: Island) -> List<Vole> {
 pub fn Island.begin_season(edit self, plan: Plan) -> Chapter {
   proved require @next_step(plan) is some(:begin_season)
 
+  claim result.describes(self)
+
   // Apart from births and deaths, each of the island's voles is now ashore or at sea.
   claim result.event is :ashore(ashore) and every vole: Vole {
     (old @residents).count_of(vole)
@@ -163,6 +171,8 @@ pub fn Island.can_receive(self, sender: Island) -> Bool {
 
 pub fn Island.receive(edit self, plan: Plan, sender: Island) -> Chapter {
   proved require @can_receive(sender)
+
+  claim result.describes(self)
 
   // This change alone takes each migrant out of the water, and onto the island or among the dead.
   claim result.event is :landing(_, landing) and every vole: Vole {

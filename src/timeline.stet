@@ -41,6 +41,13 @@ pub fn read_all(world: World) -> List<Timeline> {
 }
 
 fn Timeline.add(edit self, chapter: Chapter) {
+  // A season's population is the one in its latest chapter, and no other season changes.
+  claim @seasons.size == max(old @seasons.size, chapter.season + 1)
+  claim @seasons[chapter.season].population == chapter.population
+  claim every season, census in old @seasons {
+    season == chapter.season or @seasons[season] == census
+  }
+
   @seasons.grow_to(chapter.season + 1, Census {})
   edit census = @seasons[chapter.season]
   census.population = chapter.population
@@ -58,9 +65,36 @@ fn Timeline.add(edit self, chapter: Chapter) {
   }
 }
 
+spec fn Timeline.is_occupied(self, season: Int) -> Bool {
+  @seasons.get(season) is some(census) and census.population > 0
+}
+
+spec fn Timeline.has_turning(self, turning: Turning) -> Bool {
+  season = turning.season
+  (before, now) = (@is_occupied(season - 1), @is_occupied(season))
+  was_ever_occupied = any earlier in 0..season { @is_occupied(earlier) }
+  1 <= season < @seasons.size and match turning.change {
+    :extinction => before and not now
+    :colonization => now and not was_ever_occupied
+    :recolonization => now and not before and was_ever_occupied
+  }
+}
+
 pub fn Timeline.turnings(self) -> List<Turning> {
+  claim every turning: Turning { result.has(turning) == @has_turning(turning) }
+
   var turnings = List<Turning>()
   for season in 1..@seasons.size {
+    invariant every turning: Turning {
+      turnings.has(turning) == (turning.season < season and @has_turning(turning))
+    }
+
+    invariant if turnings.is_empty() {
+      every earlier in 0..season { @is_occupied(earlier) == @is_occupied(season - 1) }
+    } else {
+      any earlier in 0..season { @is_occupied(earlier) }
+    }
+
     (before, now) = (@seasons[season - 1].population, @seasons[season].population)
     if before > 0 and now == 0 {
       turnings.push(Turning { season, change: :extinction })
