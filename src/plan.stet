@@ -46,9 +46,26 @@ pub fn is_name(text: Str) -> Bool {
 pub fn Plan.name(self, id: IslandId) -> Str { @sites[id].name }
 pub fn Plan.find(self, name: Str) -> IslandId? { @sites.find_where(site => site.name == name) }
 
+pub spec fn Route.joins(self, one: Int, other: Int) -> Bool {
+  (@from == one and @to == other) or (@from == other and @to == one)
+}
+
+pub spec fn Plan.routes_between(self, one: Int, other: Int) -> Int {
+  @routes.count(route => route.joins(one, other))
+}
+
+// With two routes between the same islands, a reader would list their migrants twice.
+pub spec fn Plan.has_no_double_routes(self) -> Bool {
+  every one: IslandId, other: IslandId { @routes_between(one, other) <= 1 }
+}
+
 // Returns the islands that share a route with this one, nearest first. A tie goes to the island
 // that comes first in the plan.
 pub fn Plan.neighbors(self, id: IslandId) -> List<Neighbor> {
+  claim every other: IslandId {
+    result.count(neighbor => neighbor.id == other) == @routes_between(id, other)
+  }
+
   var neighbors = List<Neighbor>()
   for route in @routes {
     if route.from == id {

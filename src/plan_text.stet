@@ -23,8 +23,13 @@ type Draft {
   settings: Set<Text> = Set(),
   joined: Set<(Int, Int)> = Set(),
 }
+  claim every low: IslandId, high: IslandId {
+    low > high or @routes.count(route => route.joins(low, high)) <= Int(@joined.has((low, high)))
+  }
 
 pub fn parse(text: Str) -> Plan {
+  claim if succeeds { result.has_no_double_routes() }
+
   var draft = Draft {}
   for index, line in text.trim_prefix("\u{feff}").lines() {
     draft.add_line(line.cut('#').0.words().list()) catch e {
