@@ -86,7 +86,9 @@ pub fn live(
     plan.neighbors(id).any(neighbor => neighbor.id == migrant.to)
   }
 
-  claim residents.size <= max(plan.sites[id].room, (old residents).size)
+  // With the room limit, these are the worst case that layout.stet allows for.
+  claim residents.size + result.left.size <= max(plan.sites[id].room, (old residents).size)
+  claim result.died.size <= (old residents).size and result.born.size <= plan.sites[id].room
 
   // No vole outlives eight seasons.
   claim every vole in residents { season - vole.born < 8 }
@@ -123,7 +125,7 @@ fn die(
     (old residents).count_of(vole) == residents.count_of(vole) + result.count_of(vole)
   }
 
-  claim residents.size <= (old residents).size
+  claim residents.size + result.size == (old residents).size
   claim residents.count(vole => vole.is_female) <= (old residents).count(vole => vole.is_female)
 
   weather = if time_of_year(season) is not :winter {
@@ -184,7 +186,7 @@ fn leave(
   }
 
   claim every migrant in result { neighbors.any(neighbor => neighbor.id == migrant.to) }
-  claim residents.size <= (old residents).size
+  claim residents.size + result.size == (old residents).size
 
   if neighbors.is_empty() { return [] }
 

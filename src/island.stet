@@ -9,6 +9,7 @@
 // them no longer counts, and either process can clear it.
 import bytes { Bytes }
 import ./ecology { Ashore, Landing, Migrant, Vole }
+import ./moves
 import ./plan { IslandId, Plan, Season }
 
 pub type Island {
@@ -40,6 +41,7 @@ pub spec fn Chapter.describes(self, island: Island) -> Bool {
 }
 
 pub fn Island.found(plan: Plan, id: IslandId) -> (Island, Chapter) {
+  claim result.0.id == id and moves.is_founding(plan, result.0, result.1)
   claim result.1.describes(result.0)
   claim result.0.residents.size <= plan.sites[id].room
 
@@ -106,9 +108,7 @@ pub fn Island.has_landed(self, sender: Island) -> Bool {
 
 // How many times a vole counts as being in the water between two islands.
 spec fn in_water(vole: Vole, sender: Island, receiver: Island) -> Int {
-  is_pending = receiver.season < sender.season
-    or (receiver.season == sender.season and receiver.incoming.has(sender.id))
-  if is_pending {
+  if moves.is_pending(sender, receiver) {
     sender.at_sea.count(migrant => migrant.to == receiver.id and migrant.vole == vole)
   } else {
     0
@@ -126,6 +126,7 @@ pub fn Island.swimming_to(self, receiver: Island) -> List<Vole> {
 pub fn Island.begin_season(edit self, plan: Plan) -> Chapter {
   proved require @next_step(plan) is some(:begin_season)
 
+  claim result.event is :ashore(ashore) and moves.begins_season(plan, old self, self, ashore)
   claim result.describes(self)
 
   // Apart from births and deaths, each of the island's voles is now ashore or at sea.
@@ -172,6 +173,9 @@ pub fn Island.can_receive(self, sender: Island) -> Bool {
 pub fn Island.receive(edit self, plan: Plan, sender: Island) -> Chapter {
   proved require @can_receive(sender)
 
+  claim result.event is :landing(from, landing)
+    and from == sender.id
+    and moves.lands(plan, old self, sender, self, landing)
   claim result.describes(self)
 
   // This change alone takes each migrant out of the water, and onto the island or among the dead.
@@ -201,6 +205,8 @@ pub fn Island.receive(edit self, plan: Plan, sender: Island) -> Chapter {
 
 pub fn Island.see_off(edit self, receiver: Island) {
   proved require receiver.has_landed(self)
+
+  claim moves.sees_off(old self, receiver, self)
 
   // This change moves no vole, so it doesn't matter if a crash comes before it.
   claim @residents == old @residents and @numbered == old @numbered

@@ -2,6 +2,7 @@
 import ./ecology
 import ./island { Chapter, Island }
 import ./locks { Busy }
+import ./moves
 import ./plan { IslandId }
 import ./waiting { Holdup, Wait }
 import ./world { Saved, World }
@@ -79,6 +80,21 @@ fn try_turn(world: World, id: IslandId, partner: IslandId) -> Turn {
 fn take_turn(world: World, id: IslandId, partner: IslandId) -> Turn {
   claim before World.load(_, region) { region == id or region == partner }
   claim before World.save(_, _, saved, _) { saved.id == id or saved.id == partner }
+
+  // Each save is a move from the latest state of its own island and of the other.
+  claim before World.save(_, previous, next, chapter) {
+    any World.load(_, _) returned loaded { loaded == previous }
+      and every World.save(_, _, earlier, _) returned _ { earlier.id != next.id }
+      and if World.save never called {
+        any World.load(_, _) returned other {
+          moves.is_move(world.plan, previous.island, other.island, next, chapter)
+        }
+      } else {
+        any World.save(_, _, other, _) returned _ {
+          moves.is_move(world.plan, previous.island, other, next, chapter)
+        }
+      }
+  }
 
   own = world.load(id)
   step = own.island.next_step(world.plan) else return :finished(own.island.residents.size)

@@ -4,6 +4,7 @@ import io
 import ./frame
 import ./island { Chapter, Island }
 import ./layout { Region }
+import ./moves
 import ./plan { IslandId, Plan }
 
 const signature = "islands 1\n"
@@ -55,6 +56,12 @@ pub fn create(path: Path, plan: Plan) {
 
 // The header comes last, so a file that's only partly made is never taken for a world.
 fn World.fill(self, header: [u8]) {
+  claim before World.write_slot(_, saved) {
+    any World.write_chapter(_, id, _, chapter) returned _ {
+      id == saved.island.id and moves.is_founding(@plan, saved.island, chapter)
+    }
+  }
+
   last = @regions.last() else panic("a plan has an island")
   @file.resize(last.presence + 1)  // A world that's too large for the disk fails now, not later.
   for id in 0..@plan.sites.size {
