@@ -54,6 +54,11 @@ pub spec fn Plan.routes_between(self, one: Int, other: Int) -> Int {
   @routes.count(route => route.joins(one, other))
 }
 
+pub proof fn routes_go_both_ways(plan: Plan, one: Int, other: Int) {
+  claim plan.routes_between(one, other) == plan.routes_between(other, one)
+  claim plan.routes_between(one, one) == 0
+}
+
 // With two routes between the same islands, a reader would list their migrants twice.
 pub spec fn Plan.has_no_double_routes(self) -> Bool {
   every one: IslandId, other: IslandId { @routes_between(one, other) <= 1 }
