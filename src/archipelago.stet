@@ -35,7 +35,7 @@ pub spec fn fits(plan: Plan, island: Island) -> Bool {
 
 // What's true of each two neighbors: a sender keeps a crossing open until it has been landed, and
 // is never more than a season ahead.
-spec fn are_in_step(sender: Island, receiver: Island) -> Bool {
+pub spec fn are_in_step(sender: Island, receiver: Island) -> Bool {
   (not is_pending(sender, receiver) or sender.outgoing.has(receiver.id))
     and (sender.season <= receiver.season
       or (sender.season == receiver.season + 1 and sender.incoming.has(receiver.id)))
@@ -54,21 +54,21 @@ pub spec fn are_sound(plan: Plan, islands: [Island]) -> Bool {
 // One save: an island's next state, the other island that's involved, and any chapter.
 pub spec data Move { next: Island, partner: IslandId, chapter: Chapter? }
 
-spec fn Move.is_allowed(self, plan: Plan, islands: [Island]) -> Bool {
+pub spec fn Move.is_allowed(self, plan: Plan, islands: [Island]) -> Bool {
   @next.id < islands.size
     and @partner < islands.size
     and moves.is_move(plan, islands[@next.id], islands[@partner], @next, @chapter)
 }
 
-spec fn Move.applied_to(self, islands: [Island]) -> [Island] {
+pub spec fn Move.applied_to(self, islands: [Island]) -> [Island] {
   if @next.id < islands.size { islands.with_item_at(@next.id, @next) } else { islands }
 }
 
-spec fn Move.born(self) -> [Vole] {
+pub spec fn Move.born(self) -> [Vole] {
   if @chapter is some(chapter) and chapter.event is :ashore(ashore) { ashore.born } else { [] }
 }
 
-spec fn Move.dead(self) -> [Vole] {
+pub spec fn Move.dead(self) -> [Vole] {
   chapter = @chapter else return []
   match chapter.event {
     :ashore(ashore) => ashore.died

@@ -21,14 +21,19 @@ pub spec fn are_numbered_on(voles: [Vole], id: Int, numbered: Int) -> Bool {
   }
 }
 
-// An island's first state has its founders and nothing else, and its first chapter their births.
-pub spec fn is_founding(plan: Plan, island: Island, chapter: Chapter) -> Bool {
+// An island's first state has its founders and nothing else.
+pub spec fn is_new(plan: Plan, island: Island) -> Bool {
   island.season == 0
     and island.at_sea == []
     and island.incoming == []
     and island.outgoing == []
     and island.numbered == island.residents.size <= room(plan, island.id)
     and are_numbered_on(island.residents, island.id, 0)
+}
+
+// Its first chapter records their births.
+pub spec fn is_founding(plan: Plan, island: Island, chapter: Chapter) -> Bool {
+  is_new(plan, island)
     and chapter.describes(island)
     and chapter.event is :ashore(ashore)
     and ashore.born == island.residents
