@@ -34,11 +34,13 @@ pub spec fn fits(plan: Plan, island: Island) -> Bool {
 }
 
 // What's true of each two neighbors: a sender keeps a crossing open until it has been landed, and
-// is never more than a season ahead.
+// is only ever a season ahead of a receiver that has landed the season before.
 pub spec fn are_in_step(sender: Island, receiver: Island) -> Bool {
   (not is_pending(sender, receiver) or sender.outgoing.has(receiver.id))
     and (sender.season <= receiver.season
-      or (sender.season == receiver.season + 1 and sender.incoming.has(receiver.id)))
+      or (sender.season == receiver.season + 1
+        and sender.incoming.has(receiver.id)
+        and not receiver.incoming.has(sender.id)))
 }
 
 pub spec fn are_sound(plan: Plan, islands: [Island]) -> Bool {

@@ -79,7 +79,7 @@ pub fn Island.must_wait_for(self, neighbor: Island) -> Bool {
 }
 
 // Counts half seasons. The second half begins once all of a season's migrants have been landed.
-spec fn progress(island: Island) -> Int {
+pub spec fn progress(island: Island) -> Int {
   2 * island.season + if island.incoming.is_empty() { 1 } else { 0 }
 }
 

@@ -1,9 +1,9 @@
 // The rules of NOTES.md, proved for a whole run: the founding of the islands, and then any moves.
 import ./archipelago { Move, are_sound, places }
 import ./ecology { Vole }
-import ./island { Chapter, Island }
+import ./island { Island, progress }
 import ./moves
-import ./plan { IslandId, Plan }
+import ./plan { Plan, routes_go_both_ways }
 
 // The islands, and every birth and death that their journals record.
 pub spec data State { islands: List<Island>, born: List<Vole>, dead: List<Vole> }
@@ -162,4 +162,51 @@ proof fn count_serials(voles: [Vole], id: Int, numbered: Int, vole: Vole) {
     == Int(vole.birthplace == id and numbered < vole.serial <= numbered + voles.size)
 
   if voles.size > 0 { count_serials(voles[..voles.size - 1], id, numbered, vole) }
+}
+
+// Whether the island has a next step that it needn't wait for, and won't refuse as damaged.
+pub spec fn can_go_on(plan: Plan, islands: [Island], island: Island) -> Bool {
+  step = island.next_step(plan) else return false
+  match step {
+    :begin_season => true
+    :receive(from) => islands.get(from) is some(sender)
+      and not island.must_wait_for(sender)
+      and island.can_receive(sender)
+    :see_off(to) => islands.get(to) is some(receiver) and not island.must_wait_for(receiver)
+  }
+}
+
+// Rule 3: until they've all finished, some island can go on.
+pub proof fn islands_never_deadlock(plan: Plan, founded: [Island], run: [Move]) {
+  require is_run(plan, founded, run)
+
+  spec islands = state_after(founded, run).islands
+
+  claim if islands.any(island => island.next_step(plan) is not none) {
+    islands.any(island => can_go_on(plan, islands, island))
+  }
+
+  stays_sound(plan, founded, run)
+  if islands.find_where(island => island.next_step(plan) is not none) is some(id) {
+    follow_the_waits(plan, islands, id)
+  }
+}
+
+// An island only waits for one that's behind it, so the waits end at one that can go on.
+proof fn follow_the_waits(plan: Plan, islands: [Island], id: Int) {
+  require are_sound(plan, islands), 0 <= id < islands.size, islands[id].next_step(plan) is not none
+  decreases progress(islands[id])
+
+  claim islands.any(island => can_go_on(plan, islands, island))
+
+  island = islands[id]
+  if not can_go_on(plan, islands, island) {
+    other = island.partner()
+    count_of_positive(island.incoming, other)
+    count_of_positive(island.outgoing, other)
+    routes_go_both_ways(plan, id, other)
+    prove plan.routes_between(id, other) > 0 and other < islands.size
+    prove island.must_wait_for(islands[other])
+    follow_the_waits(plan, islands, other)
+  }
 }
