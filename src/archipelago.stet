@@ -1,7 +1,7 @@
 // The proof that the rules hold for all the islands together, after any moves in any order. A crash
 // is just a move that's never made, so this covers a crossing that stops after its first save.
 import ./ecology { Migrant, Vole }
-import ./island { Chapter, Island }
+import ./island { Chapter, Island, in_water }
 import ./moves { is_pending }
 import ./plan { IslandId, Plan, routes_go_both_ways }
 
@@ -19,6 +19,13 @@ pub spec fn places_at(islands: [Island], island: Island, vole: Vole) -> Int {
 // How many places the vole is in.
 pub spec fn places(islands: [Island], vole: Vole) -> Int {
   islands.sum(island => places_at(islands, island, vole))
+}
+
+// What a reader relies on: each island is at its own position, and lists no crossing twice.
+pub spec fn are_well_formed(islands: [Island]) -> Bool {
+  every id, island in islands {
+    island.id == id and every to: IslandId { island.outgoing.count_of(to) <= 1 }
+  }
 }
 
 // What's true of each island between any two moves.
@@ -215,4 +222,41 @@ proof fn changes_at_mover(plan: Plan, islands: [Island], move: Move, vole: Vole)
         == (migrant.to != move.partner and is_swimming(later, next, migrant))
     }
   }
+}
+
+// How many times the vole is in the water between the sender and these islands.
+pub spec fn swimming_to_each(
+  islands: [Island],
+  sender: Island,
+  receivers: [IslandId],
+  vole: Vole,
+) -> Int {
+  receivers.sum(to => if islands.get(to) is some(receiver) {
+    in_water(vole, sender, receiver)
+  } else {
+    0
+  })
+}
+
+// Going through an island's crossings one at a time finds each of their migrants once.
+pub proof fn crossings_add_up(
+  islands: [Island],
+  sender: Island,
+  receivers: [IslandId],
+  vole: Vole,
+) {
+  require are_well_formed(islands), every to: IslandId { receivers.count_of(to) <= 1 }
+
+  claim swimming_to_each(islands, sender, receivers, vole) == sender.at_sea.count(
+    migrant => migrant.vole == vole
+      and is_swimming(islands, sender, migrant)
+      and receivers.has(migrant.to)
+  )
+
+  to = receivers.last() else return
+  others = receivers[..receivers.size - 1]
+  prove receivers == others + [to]
+  crossings_add_up(islands, sender, others, vole)
+  count_of_positive(others, to)
+  prove not others.has(to)
 }

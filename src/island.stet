@@ -107,7 +107,7 @@ pub fn Island.has_landed(self, sender: Island) -> Bool {
 }
 
 // How many times a vole counts as being in the water between two islands.
-spec fn in_water(vole: Vole, sender: Island, receiver: Island) -> Int {
+pub spec fn in_water(vole: Vole, sender: Island, receiver: Island) -> Int {
   if moves.is_pending(sender, receiver) {
     sender.at_sea.count(migrant => migrant.to == receiver.id and migrant.vole == vole)
   } else {

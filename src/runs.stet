@@ -67,7 +67,16 @@ pub spec fn with_number_of(voles: [Vole], vole: Vole) -> Int {
   voles.count(other => other.birthplace == vole.birthplace and other.serial == vole.serial)
 }
 
-pub proof fn stays_sound(plan: Plan, founded: [Island], run: [Move]) {
+// So `Snapshot.whereabouts` lists each living vole once, for any plan that the parser accepts.
+pub proof fn stays_well_formed(plan: Plan, founded: [Island], run: [Move]) {
+  require is_run(plan, founded, run), plan.has_no_double_routes()
+
+  claim archipelago.are_well_formed(state_after(founded, run).islands)
+
+  stays_sound(plan, founded, run)
+}
+
+proof fn stays_sound(plan: Plan, founded: [Island], run: [Move]) {
   require is_run(plan, founded, run)
 
   claim are_sound(plan, state_after(founded, run).islands)

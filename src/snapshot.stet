@@ -1,7 +1,9 @@
 // Reads all the islands as they were at one moment, even while they run. It never waits for a lock,
 // because a paused island may hold one, and that's just when the ecologist wants to look.
+import ./archipelago { are_well_formed, places, places_at }
 import ./ecology { Vole }
 import ./frame
+import ./island { Island, in_water }
 import ./locks
 import ./plan { IslandId }
 import ./waiting
@@ -61,16 +63,86 @@ fn stamps(world: World) -> List<List<u8>?> {
   all
 }
 
+pub spec fn is_at(islands: [Island], vole: Vole, place: Place) -> Bool {
+  match place {
+    :on(id) => islands.get(id) is some(island) and island.residents.has(vole)
+    :swimming(from, to) => islands.get(from) is some(sender)
+      and islands.get(to) is some(receiver)
+      and in_water(vole, sender, receiver) > 0
+  }
+}
+
 // Returns every living vole and where it is, island by island.
 pub fn Snapshot.whereabouts(self) -> List<(Vole, Place)> {
+  spec islands = @regions.map(region => region.island)
+
+  // Each vole is listed once for each place that it's in, and only where it is. runs.stet proves
+  // that the islands are always well formed, and that a living vole has one place.
+  claim if are_well_formed(islands) {
+    every vole: Vole {
+      result.count(entry => entry.0 == vole) == places(islands, vole)
+    } and every entry in result { is_at(islands, entry.0, entry.1) }
+  }
+
   var found = List<(Vole, Place)>()
-  for region in @regions {
-    island = region.island
-    for vole in island.residents { found.push((vole, :on(island.id))) }
-    for to in island.outgoing {
-      for vole in island.swimming_to(@regions[to].island) {
-        found.push((vole, :swimming(island.id, to)))
-      }
+  for done, region in @regions {
+    invariant if are_well_formed(islands) {
+      every vole: Vole {
+        found.count(entry => entry.0 == vole)
+          == islands[..done].sum(island => places_at(islands, island, vole))
+      } and every entry in found { is_at(islands, entry.0, entry.1) }
+    }
+
+    found.append(@whereabouts_at(region.island))
+  }
+
+  found
+}
+
+// Returns the voles that are on this island or swimming away from it.
+fn Snapshot.whereabouts_at(self, island: Island) -> List<(Vole, Place)> {
+  spec islands = @regions.map(region => region.island)
+  spec is_ours = are_well_formed(islands) and islands.get(island.id) == island
+
+  claim if is_ours {
+    every vole: Vole {
+      result.count(entry => entry.0 == vole) == places_at(islands, island, vole)
+    }
+  }
+
+  claim if is_ours {
+    every entry in result { is_at(islands, entry.0, entry.1) }
+  }
+
+  var found: List<(Vole, Place)> = island.residents.map(vole => (vole, Place.on(island.id)))
+  for done, to in island.outgoing {
+    invariant every vole: Vole {
+      found.count(entry => entry.0 == vole)
+        == island.residents.count_of(vole)
+          + archipelago.swimming_to_each(islands, island, island.outgoing[..done], vole)
+    }
+
+    invariant if is_ours {
+      every entry in found { is_at(islands, entry.0, entry.1) }
+    }
+
+    swimmers = island.swimming_to(@regions[to].island)
+    prove every vole in swimmers { in_water(vole, island, islands[to]) > 0 } by {
+      count_of_positive(swimmers, vole)
+    }
+
+    found.append(swimmers.map(vole => (vole, Place.swimming(island.id, to))))
+  }
+
+  prove if is_ours {
+    every vole: Vole {
+      found.count(entry => entry.0 == vole) == places_at(islands, island, vole)
+    }
+  } by {
+    prove every vole: Vole {
+      found.count(entry => entry.0 == vole) == places_at(islands, island, vole)
+    } by {
+      archipelago.crossings_add_up(islands, island, island.outgoing, vole)
     }
   }
 
