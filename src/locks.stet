@@ -37,6 +37,10 @@ pub fn lock_pair(world: World, id: IslandId, partner: IslandId) {
 }
 
 pub fn unlock_pair(world: World, id: IslandId, partner: IslandId) {
+  claim if succeeds {
+    unlock_region(_, id) returned _ and unlock_region(_, partner) returned _
+  }
+
   if partner != id { unlock_region(world, partner) }
   unlock_region(world, id)
 }

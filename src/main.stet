@@ -52,6 +52,12 @@ claim before World.save(_, _, saved, _) inside runner.try_turn {
     and any locks.lock_pair(_, id, partner) returned _ { saved.id == id or saved.id == partner }
 }
 
+// The proofs about runs rely on there being no other way to change a world.
+claim never uses World.save except [runner.take_turn]
+claim never uses World.write_slot except [World.save, World.fill]
+claim never uses World.write_chapter except [World.save, World.fill]
+claim never uses Disk.write_at except [World.write_slot, World.write_chapter, World.fill]
+
 fn create(plan_file: cli.File, world_file: cli.File) {
   world.create(world_file.path(), plan_text.parse(io.read_text(plan_file.path())))
 }

@@ -113,6 +113,21 @@ pub fn World.read_chapter(self, id: IslandId, edit position: Size, journal_size:
 // Replaces `previous` with the island's next state, and adds the step's chapter if it has one. All
 // of that takes effect with the last write, or none of it does.
 pub fn World.save(self, previous: Saved, island: Island, chapter: Chapter?) {
+  // The chapter is written first, then all is synced, and then the state goes in the other slot.
+  claim before World.write_slot(_, saved) {
+    saved.island == island
+      and saved.revision == previous.revision + 1
+      and io.File.sync returned _
+      and after World.write_chapter(_, _, _, _) returned _ { io.File.sync returned _ }
+      and if chapter is some(added) {
+        World.write_chapter(_, island.id, previous.journal_size, added) returned saved.journal_size
+      } else {
+        saved.journal_size == previous.journal_size
+      }
+  }
+
+  claim if succeeds { World.write_slot returned _ }
+
   var journal_size = previous.journal_size
   if chapter is some(added) {
     journal_size = @write_chapter(island.id, journal_size, added)
@@ -133,6 +148,11 @@ pub fn World.sync(self) {
 }
 
 fn World.write_slot(self, saved: Saved) {
+  spec own = @regions[saved.island.id]
+  claim before io.File.write_at(_, at, written) {
+    at == own.slot(saved.revision % 2) and written.size <= own.slot_size
+  }
+
   region = @regions[saved.island.id]
   framed = frame.wrap(bytes.encode(saved))
   if framed.size > region.slot_size { panic("a slot has room for any state") }
@@ -141,6 +161,11 @@ fn World.write_slot(self, saved: Saved) {
 
 // Returns the journal's new size.
 fn World.write_chapter(self, id: IslandId, journal_size: Size, chapter: Chapter) -> Size {
+  // It never overwrites an earlier chapter, or runs past the end of the island's journal.
+  claim before io.File.write_at(_, at, written) {
+    at == @regions[id].journal_start + journal_size and at + written.size <= @regions[id].name_tags
+  }
+
   region = @regions[id]
   framed = frame.wrap(bytes.encode(chapter))
   at = region.journal_start + journal_size
