@@ -60,3 +60,11 @@ test "a lock says which island holds it" {
 
   expect holder(second, region) is none
 }
+
+test "readers share a region, and keep islands out of just that one" {
+  (first, second) = two_processes()
+  expect try_lock_to_read(first, 1) and try_lock_to_read(second, 1)
+  unlock_region(second, 1)
+  expect lock_pair(second, 1, 1) fails Busy(_)
+  with_regions(second, 0, 2, () => { expect not try_lock_to_read(first, 2) })
+}

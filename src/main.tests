@@ -126,6 +126,64 @@ test "an island names the neighbor that it's waiting for, once, and goes on when
   })
 }
 
+test "an island says why it's waiting after a second, and allows a running neighbor its pace"
+    with scenarios {
+  with_world(short_plan, () => {
+    a = start_command("run w A --pace 10s")
+    wait(900ms)
+    expect a.stderr() == ""
+    wait(400ms)
+    expect a.stderr() == "A: waiting for B, which isn't running\n"
+
+    // Both finish season 1. A rests for 10 seconds, and then waits for 11 in silence.
+    _ = start_command("run w B --pace 1h")
+    wait(20s)
+    expect a.stderr().lines()[1..] == ["A: no longer waiting"]
+    wait(2s)
+    expect a.stderr().lines()[2..] == ["A: waiting for B, which is paused or behind"]
+  })
+}
+
+test "an island waits for as long as it takes, for a neighbor that's paused" with scenarios {
+  with_world(short_plan, () => {
+    b = start("B")
+    wait(100ms)
+    b.signal(:stop)
+    a = start("A")
+    wait(5m)
+    expect a.exit_code() is none and a.stderr() == "A: waiting for B, which is paused or behind\n"
+    b.signal(:cont)
+    expect a.wait_for_exit(1s) == 0 and b.wait_for_exit(1s) == 0
+    expect_model_ending()
+  })
+}
+
+test "an island says when it's a reader that holds it up" with scenarios {
+  with_world(short_plan, () => {
+    main_host().run_function(() => {
+      reader = World.open_to_read("w")
+      expect locks.try_lock_to_read(reader, 0)
+      a = start("A")
+      wait(2s)
+      expect a.stderr()
+        == "A: waiting for a reader, which is paused or slow and has A's region locked\n"
+    })
+  })
+}
+
+test "a second process takes over if the first one goes within a second" with scenarios {
+  with_world(short_plan, () => {
+    first = start("A")
+    wait(1s)
+    second = start("A")
+    wait(900ms)
+    first.signal(:kill)
+    run_to_end(["B"])
+    expect second.wait_for_exit(1m) == 0
+    expect_model_ending()
+  })
+}
+
 test "in a ring, both of a missing island's neighbors name it" with scenarios {
   with_world("{plan_source}\nroute A C 900", () => {
     resting = start_command("run w C --pace 1h")
@@ -294,6 +352,9 @@ test "a crossing that's killed after its first save is finished by the sender" w
     })
 
     expect_every_vole_in_one_place()
+    status = run_command("status w").stdout
+    expect status.lines()[1].ends_with(" 0  no       land migrants from B")
+    expect status.lines()[2].ends_with("wait for A")
     _ = start("A")
     wait(2s)
     expect run_command("status w").stdout.lines()[1].starts_with("A          2/2")

@@ -96,3 +96,12 @@ test "a region that really is damaged is reported" {
   world.file.write_at(world.regions[1].slot(0) + 9, "?")
   expect Snapshot.read(world) fails Unreadable(e) and e == :damaged("B")
 }
+
+test "a reader asks the islands to stop while it reads, and then lets them go on" {
+  world = two_islands()
+  reader = World.open_to_read("w")
+  _ = Snapshot.read(reader)
+  expect Disk.lock.calls.filter(call => call.args.mode is :shared).map(call => call.args.at)
+    == world.regions.map(region => region.start)
+  expect locks.lock_pair(world, 0, 1) succeeds
+}
