@@ -34,4 +34,6 @@ test "a vole that's lost, doubled, misplaced or back from the dead is found out"
   expect verdict([drowns], [(ada, :on(1))]) == "A-1 is on B, where it can't be"
   expect verdict([settles, settles], []) == "A-1 is swimming from A to B, where it can't be"
   expect verdict([:ashore(Ashore { born: [ada] })], []) == "A-1 is numbered out of turn"
+  skipped = Vole { ..ada, birthplace: 1, serial: 2 }
+  expect verdict([:ashore(Ashore { born: [skipped] })], []) == "B-2 is numbered out of turn"
 }

@@ -57,6 +57,7 @@ claim never uses World.save except [runner.take_turn]
 claim never uses World.write_slot except [World.save, World.fill]
 claim never uses World.write_chapter except [World.save, World.fill]
 claim never uses Disk.write_at except [World.write_slot, World.write_chapter, World.fill]
+claim never uses World.open_to_run except [run]
 
 fn create(plan_file: cli.File, world_file: cli.File) {
   world.create(world_file.path(), plan_text.parse(io.read_text(plan_file.path())))

@@ -171,6 +171,23 @@ test "an island says when it's a reader that holds it up" with scenarios {
   })
 }
 
+test "a lock that's only held for a moment isn't blamed for a long wait" with scenarios {
+  with_world(short_plan, () => {
+    a = start("A")
+    main_host().run_function(() => {
+      reader = World.open_to_read("w")
+      for _ in 0..2 {
+        wait(5s)
+        expect locks.try_lock_to_read(reader, 0)
+        wait(600ms)
+        locks.unlock_region(reader, 0)
+      }
+    })
+
+    expect a.stderr() == "A: waiting for B, which isn't running\n"
+  })
+}
+
 test "a second process takes over if the first one goes within a second" with scenarios {
   with_world(short_plan, () => {
     first = start("A")
@@ -400,6 +417,20 @@ test "a season isn't charted until its migrants have landed" with scenarios {
     expect run_command("chart w").stdout.ends_with(
       "A: died out in 1\nThe vole survived to season 1, with 3 voles on 1 of 2 islands.\n"
     )
+  })
+}
+
+test "an island whose migrants have nobody to land them says so, and its season is charted"
+    with scenarios {
+  with_world(exodus_plan, () => {
+    b = start("B")
+    wait(100ms)
+    b.signal(:kill)
+    a = start("A")
+    wait(2s)
+    expect a.stderr() == "A: waiting for B, which isn't running\n"
+    expect run_command("chart w --format csv").stdout.lines()[1..]
+      == ["A,0,2,2,0,0,0,0,0", "A,1,0,0,0,2,0,0,0", "B,0,1,1,0,0,0,0,0"]
   })
 }
 

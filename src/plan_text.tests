@@ -11,6 +11,19 @@ test "a plan has islands, routes, settings and comments" {
   expect parsed.neighbors(1) == [Neighbor { id: 0, meters: 90 }]
 }
 
+test "each setting goes to its own field, up to its limit" {
+  settings = "survival 1\nfertility 2\nwanderlust 3\nstorms 100\nrange 40000000"
+  parsed = parse("seed 0\nseasons 100000\nisland A 100000 100000\n{settings}")
+  expect parsed.seasons == 100_000
+  expect parsed.biology
+    == Biology { survival: 1, fertility: 2, wanderlust: 3, storms: 100, range: 40_000_000 }
+}
+
+test "of two neighbors that are as near, the one that's first in the plan comes first" {
+  parsed = parse("{start}island C 1 0\nroute C B 5\nroute C A 5")
+  expect parsed.neighbors(2).map(neighbor => neighbor.id) == [0, 1]
+}
+
 table BadPlan  | text: Str       | message: Str {
   short_island | "island C 5"    | "expected `island NAME ROOM VOLES`"
   short_route  | "route A B"     | "expected `route NAME NAME METERS`"

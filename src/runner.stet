@@ -17,6 +17,11 @@ type Turn =
   | finished(population: Size)
 
 pub fn run(world: World, id: IslandId, options: Options) {
+  // So a power cut can't undo an island that has finished.
+  claim if succeeds {
+    after try_turn(_, _, _) returned _ { World.sync returned _ }
+  }
+
   name = world.plan.name(id)
   if not attend(world, id) { fail AlreadyRunning { name } }
 

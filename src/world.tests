@@ -5,8 +5,12 @@ import ./plan_text
 
 with Fs, Disk, FileInfo, FileControl = FakeDisk.new()
 
+fn small_plan() -> Plan {
+  plan_text.parse("seed 1\nseasons 2\nisland A 9 6\nisland B 9 0\nroute A B 5")
+}
+
 fn new_world() -> World {
-  create("w", plan_text.parse("seed 1\nseasons 2\nisland A 9 6\nisland B 9 0\nroute A B 5"))
+  create("w", small_plan())
   World.of(io.open_to_write("w", create: false))
 }
 
@@ -50,6 +54,21 @@ test "a world is never overwritten, and another file isn't taken for one" {
   expect world.load(0).revision == 0
   io.save("other", each("", "seed 1", signature, "{signature}and then some text"))
   expect World.of(io.open("other")) fails Unreadable(:not_a_world)
+}
+
+test "a world that's too large for the file system leaves no file" {
+  Fs.max_file_size = 10_000
+  expect create("x", small_plan()) fails io.Error { reason: :too_large, .. }
+  expect not io.exists("x")
+}
+
+test "after a power cut, a file that has its header has its islands too" {
+  Disk.power_loss_after = each(0..11)
+  create("x", small_plan()) catch _ {}
+  Disk.restart(each(0..8))
+  if not io.exists("x") { return }
+  world = World.open_to_read("x") catch Unreadable(:not_a_world) { return }
+  expect world.load(0).island.residents.size == 6 and world.load(1).revision == 0
 }
 
 // An Island can only be built by its own module, or read from bytes like these.
