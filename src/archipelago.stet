@@ -1,5 +1,5 @@
-// The proof that the rules hold for all the islands together, after any moves in any order. A crash
-// is just a move that's never made, so this covers a crossing that stops after its first save.
+// What one move does to all the islands together. This is only for proofs, and runs.stet goes on
+// from here.
 import ./ecology { Migrant, Vole }
 import ./island { Chapter, Island, in_water }
 import ./moves { is_pending }
@@ -91,7 +91,6 @@ pub proof fn a_move_keeps_islands_sound(plan: Plan, islands: [Island], move: Mov
   claim are_sound(plan, move.applied_to(islands))
 
   (id, later) = (move.next.id, move.applied_to(islands))
-  still_fits(plan, islands[id], islands[move.partner], move)
   prove every other in 0..islands.size {
     plan.routes_between(id, other) == plan.routes_between(other, id)
       and (plan.routes_between(id, other) == 0
@@ -104,12 +103,6 @@ pub proof fn a_move_keeps_islands_sound(plan: Plan, islands: [Island], move: Mov
   }
 }
 
-proof fn still_fits(plan: Plan, before: Island, partner: Island, move: Move) {
-  require fits(plan, before), moves.is_move(plan, before, partner, move.next, move.chapter)
-
-  claim fits(plan, move.next)
-}
-
 proof fn stays_in_step(plan: Plan, before: Island, partner: Island, move: Move, neighbor: Island) {
   require moves.is_move(plan, before, partner, move.next, move.chapter)
   require neighbor.id != partner.id or neighbor == partner
@@ -117,8 +110,6 @@ proof fn stays_in_step(plan: Plan, before: Island, partner: Island, move: Move, 
   require are_in_step(before, neighbor), are_in_step(neighbor, before)
 
   claim are_in_step(move.next, neighbor) and are_in_step(neighbor, move.next)
-
-  count_of_positive(move.next.incoming, neighbor.id)
 }
 
 pub proof fn a_move_loses_and_doubles_no_vole(
@@ -141,7 +132,6 @@ pub proof fn a_move_loses_and_doubles_no_vole(
     changes_elsewhere(plan, islands, move, at, vole)
   }
 
-  sum_with(islands, id, move.next, island => places_at(later, island, vole))
   sum_differs_at(
     islands,
     move.partner,
@@ -159,20 +149,7 @@ spec fn Move.lands_from(self, sender: Island, vole: Vole) -> Int {
   }
 }
 
-// An island only sends migrants to its neighbors.
-proof fn swims_by_a_route(plan: Plan, island: Island) {
-  require fits(plan, island)
-
-  claim every migrant in island.at_sea {
-    migrant.to < plan.sites.size
-      and migrant.to != island.id
-      and plan.routes_between(island.id, migrant.to) > 0
-  } by {
-    count_of_positive(island.outgoing, migrant.to)
-    routes_go_both_ways(plan, island.id, migrant.to)
-  }
-}
-
+// A move only changes what another island's list counts for if it lands that island's migrants.
 proof fn changes_elsewhere(plan: Plan, islands: [Island], move: Move, at: Int, vole: Vole) {
   require are_sound(plan, islands), move.is_allowed(plan, islands), 0 <= at < islands.size
 
@@ -180,10 +157,8 @@ proof fn changes_elsewhere(plan: Plan, islands: [Island], move: Move, at: Int, v
     == places_at(islands, islands[at], vole) - move.lands_from(islands[at], vole)
 
   (sender, later, id) = (islands[at], move.applied_to(islands), move.next.id)
-  swims_by_a_route(plan, sender)
   is_landed =
     move.chapter is some(chapter) and chapter.event is :landing(_, _) and at == move.partner
-  count_of_positive(move.next.incoming, sender.id)
   routes_go_both_ways(plan, at, id)
   prove not is_landed or is_pending(sender, islands[id])
   prove every migrant in sender.at_sea {
@@ -192,6 +167,7 @@ proof fn changes_elsewhere(plan: Plan, islands: [Island], move: Move, at: Int, v
   }
 }
 
+// The island that moves gains its pups and the migrants that it lands, and loses only the dead.
 proof fn changes_at_mover(plan: Plan, islands: [Island], move: Move, vole: Vole) {
   require are_sound(plan, islands), move.is_allowed(plan, islands)
 
@@ -201,19 +177,11 @@ proof fn changes_at_mover(plan: Plan, islands: [Island], move: Move, vole: Vole)
       + move.lands_from(islands[move.partner], vole)
 
   (before, next, later) = (islands[move.next.id], move.next, move.applied_to(islands))
-  still_fits(plan, before, islands[move.partner], move)
-  swims_by_a_route(plan, before)
-  swims_by_a_route(plan, next)
   if move.chapter is some(chapter) {
     if chapter.event is :ashore(_) {
       prove before.at_sea == []
       prove every migrant in next.at_sea { is_swimming(later, next, migrant) } by {
         routes_go_both_ways(plan, next.id, migrant.to)
-        prove are_in_step(islands[migrant.to], before)
-      }
-    } else {
-      prove every migrant in next.at_sea {
-        is_swimming(later, next, migrant) == is_swimming(later, before, migrant)
       }
     }
   } else {

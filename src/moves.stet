@@ -1,5 +1,5 @@
 // What a save may do to an island. This is only for proofs: world.stet and runner.stet prove that
-// they save nothing else, and archipelago.stet what follows from that for all the islands together.
+// they save nothing else, and runs.stet what follows from that for all the islands together.
 import ./ecology { Ashore, Landing, Vole }
 import ./island { Chapter, Island }
 import ./plan { IslandId, Plan }

@@ -1,4 +1,6 @@
-// The rules of NOTES.md, proved for a whole run: the founding of the islands, and then any moves.
+// The rules of NOTES.md, proved for a whole run: the founding of the islands, and then any moves in
+// any order. A crash is just a move that's never made, so this covers a crossing that stops after
+// its first save.
 import ./archipelago { Move, are_sound, places }
 import ./ecology { Vole }
 import ./island { Island, progress }
@@ -59,8 +61,6 @@ pub proof fn every_vole_is_in_one_place(plan: Plan, founded: [Island], run: [Mov
   numbers_are_used_once(plan, founded, run, vole)
   prove now.born.count_of(vole) <= with_number_of(now.born, vole)
   prove places(now.islands, vole) >= 0
-  count_of_positive(now.born, vole)
-  count_of_positive(now.dead, vole)
 }
 
 pub spec fn with_number_of(voles: [Vole], vole: Vole) -> Int {
@@ -73,6 +73,7 @@ pub proof fn stays_well_formed(plan: Plan, founded: [Island], run: [Move]) {
 
   claim archipelago.are_well_formed(state_after(founded, run).islands)
 
+  // A sound island has no more crossings to a neighbor than the plan has routes to it.
   stays_sound(plan, founded, run)
 }
 
@@ -106,11 +107,6 @@ proof fn books_balance(plan: Plan, founded: [Island], run: [Move], vole: Vole) {
     )
   } else {
     founders_add_up(founded, vole)
-    sum_same(
-      founded,
-      island => archipelago.places_at(founded, island, vole),
-      island => island.residents.count_of(vole),
-    )
   }
 }
 
@@ -137,7 +133,6 @@ proof fn numbers_are_used_once(plan: Plan, founded: [Island], run: [Move], vole:
   if run.last() is some(move) {
     earlier = run[..run.size - 1]
     numbers_are_used_once(plan, founded, earlier, vole)
-    stays_sound(plan, founded, earlier)
     count_serials(
       move.born(),
       move.next.id,
@@ -149,17 +144,6 @@ proof fn numbers_are_used_once(plan: Plan, founded: [Island], run: [Move], vole:
     prove every island in founded {
       with_number_of(island.residents, vole)
         == Int(island.id == vole.birthplace and is_numbered(founded, vole))
-    } by {
-      count_serials(island.residents, island.id, 0, vole)
-    }
-
-    if vole.birthplace < founded.size {
-      sum_differs_at(
-        founded,
-        vole.birthplace,
-        island => with_number_of(island.residents, vole),
-        _ => 0,
-      )
     }
   }
 }
@@ -208,14 +192,7 @@ proof fn follow_the_waits(plan: Plan, islands: [Island], id: Int) {
 
   claim islands.any(island => can_go_on(plan, islands, island))
 
-  island = islands[id]
-  if not can_go_on(plan, islands, island) {
-    other = island.partner()
-    count_of_positive(island.incoming, other)
-    count_of_positive(island.outgoing, other)
-    routes_go_both_ways(plan, id, other)
-    prove plan.routes_between(id, other) > 0 and other < islands.size
-    prove island.must_wait_for(islands[other])
-    follow_the_waits(plan, islands, other)
+  if not can_go_on(plan, islands, islands[id]) {
+    follow_the_waits(plan, islands, islands[id].partner())
   }
 }
