@@ -150,7 +150,7 @@ pub fn World.sync(self) {
 fn World.write_slot(self, saved: Saved) {
   spec own = @regions[saved.island.id]
   claim before io.File.write_at(_, at, written) {
-    at == own.slot(saved.revision % 2) and written.size <= own.slot_size
+    at == own.start + (saved.revision % 2) * own.slot_size and written.size <= own.slot_size
   }
 
   region = @regions[saved.island.id]
