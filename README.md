@@ -67,19 +67,48 @@ The file is sparse: `ls` shows room for the worst case, and `du` what's used.
 
 ## What's proved
 
-- A season's deaths, births and departures, and each of a crossing's two changes, lose no vole and
-  double none. Each pup gets its island's next serial. No island goes over its room.
-- In a crossing, the sender's list is only cleared after the receiver's change has been saved.
+For all the islands together, after any number of saves in any order, and so also when a process
+has died halfway through a crossing (src/runs.stet):
+
+- A vole that has been born and hasn't died is in exactly one place, and any other is in none. No
+  two voles, living or dead, share a number. No island is over its room.
+- Until every island has finished, at least one has a step that it needn't wait for. Islands never
+  wait for each other's progress in a ring, or for an island that has finished.
+- The list behind `voles` and `check` has each living vole once, at its place, and no other.
+
+Those are about the saves that src/moves.stet allows. `new` and `run` are proved to make no others,
+given the states that they load. The proof stops at the file: that a load returns the latest save,
+that a save which is cut short has no effect, and that the kernel's locks keep other processes out
+are only tested.
+
+For single steps:
+
 - A running island only saves a region that it has locked. A step locks just its own two regions, the
   lower first, and keeps neither if it can't get both, or once it's over.
-- Islands never wait for each other's progress in a ring, or for an island that has finished.
+- In a crossing, the sender's list is only cleared after the receiver's change has been saved.
+- A save writes its journal entry, then syncs, and then writes its state. Each write stays inside
+  its own part of its island's region, and no two regions overlap. An island syncs before it exits
+  as finished.
+- A reader only accepts a reading if the slots' stamps were the same before and after it. That such
+  a reading is of one moment is only tested, by interrupting a reader at each of its reads.
+- Each journal entry has the season and the population that its step left the island with. A chart
+  takes a season's population from the last entry that it's given for it, and its extinctions and
+  (re)colonizations are exactly those in the populations. Reading the journals is only tested.
+- In the population model, no vole outlives eight seasons. Pups need a male, never come in winter,
+  and number at most five for each female. That an island passes it the right season is only tested.
+- Each island, season and landing has its own stream number for its dice. That each step uses its
+  own is only tested.
 
-Those are about single steps. The rest is only tested:
+The rest is only tested:
 
-- That whole runs keep every vole in one place, end, and tell the same story as a plain model in one
-  process. Tests try random schedules, a simulated kill, power cut or failed write at each file
-  operation, and real processes under SIGKILL and SIGSTOP.
+- That whole runs end, and that a seed tells the same story every time. Tests compare runs with a
+  plain model in one process, which shares no logic with the program. They try random schedules, a
+  simulated kill, power cut or failed write at each file operation, and real processes under SIGKILL
+  and SIGSTOP. One seed's story and one new world's bytes are pinned to the file's signature.
+- That a region has room for the worst case, even beside a much larger island.
 - The file's format and its recovery, which bytes a lock covers, and the messages about waiting.
-- The population model's rates, the plan's parser, the reports and the charts.
+- The population model's rates, the reports, the drawing of the charts, and the plan's parser, apart
+  from a proof that it allows two islands one route at most.
 
-That a state or a journal entry fits its part of the file is checked on every write.
+That a state or a journal entry fits its part of the file is checked on every write, and the island
+stops if it doesn't.
