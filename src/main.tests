@@ -434,6 +434,46 @@ test "an island whose migrants have nobody to land them says so, and its season 
   })
 }
 
+const readers: List<Text> = ["status w", "voles w", "check w", "chart w", "life w A-1"]
+
+test "a world that has lost a landing is refused, and not shown without those voles"
+    with scenarios {
+  with_world(exodus_plan, () => {
+    // This order makes the landing of A's voles the last save of B.
+    b = start("B")
+    wait(100ms)
+    b.signal(:kill)
+    a = start("A")
+    wait(100ms)
+    run_to_end(["B"])
+    expect a.wait_for_exit(1m) == 0
+    main_host().run_function(() => {
+      world = World.open_to_run("w")
+      world.file.write_at(world.regions[1].slot(world.load(1).revision % 2) + 9, "?")
+    })
+
+    for command in readers {
+      expect run_command(command) == refusal("B's region of the world file is damaged")
+    }
+
+    expect run_command("run w B") == refusal("B's region of the world file is damaged")
+  })
+}
+
+test "a world that has been cut short is refused, and not run without its history" with scenarios {
+  with_world("seed 1\nseasons 9\nisland A 50 30", () => {
+    main_host().run_function(() => {
+      world = World.open_to_run("w")
+      world.file.resize(world.regions[0].journal_start)
+    })
+
+    expect run_command("run w A") == refusal("that isn't a whole world file")
+    for command in readers {
+      expect run_command(command) == refusal("that isn't a whole world file")
+    }
+  })
+}
+
 test "life follows a vole from one island's journal to another's" with scenarios {
   with_world(exodus_plan, () => {
     run_to_end(["A", "B"])
