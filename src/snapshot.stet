@@ -1,11 +1,11 @@
 // Reads all the islands as they were at one moment, even while they run. It never waits for a lock,
 // because a paused island may hold one, and that's just when the ecologist wants to look.
-import ./archipelago { are_well_formed, places, places_at }
+import ./archipelago { are_in_step, are_well_formed, places, places_at }
 import ./ecology { Vole }
 import ./frame
 import ./island { Island, in_water }
 import ./locks
-import ./plan { IslandId }
+import ./plan { IslandId, Plan }
 import ./waiting
 import ./world { Saved, Unreadable, World }
 
@@ -13,9 +13,21 @@ pub data Snapshot { regions: List<Saved> }
 
 pub type Place = on(IslandId) | swimming(from: IslandId, to: IslandId)
 
+spec fn Snapshot.is_in_step(self, plan: Plan) -> Bool {
+  every route in plan.routes {
+    @regions.get(route.from) is some(one)
+      and @regions.get(route.to) is some(other)
+      and are_in_step(one.island, other.island)
+      and are_in_step(other.island, one.island)
+  }
+}
+
 // It's the unchanged stamps that show a reading to be whole. The locks only make sure that running
 // islands come to a stop, so that there is such a reading.
 pub fn Snapshot.read(world: World) -> Snapshot {
+  // Whatever is in the file, each two neighbors in a reading are as a run could have left them.
+  claim if succeeds { result.is_in_step(world.plan) }
+
   count = world.plan.sites.size
   loop {
     for id in 0..count { _ = locks.try_lock_to_read(world, id) }

@@ -1,4 +1,6 @@
 import system { FakeDisk, OpenFile }
+import ./audit { Audit }
+import ./history
 import ./island { Island }
 import ./plan_text
 
@@ -95,6 +97,46 @@ test "a region that really is damaged is reported" {
   world = two_islands()
   world.file.write_at(world.regions[1].slot(0) + 9, "?")
   expect Snapshot.read(world) fails Unreadable(e) and e == :damaged("B")
+}
+
+// Whatever has happened to the file, a reading that's accepted has just the voles that the journals
+// leave alive, each in its one place.
+fn expect_every_vole_or_refusal() {
+  world = World.open_to_read("w") catch Unreadable(_) { return }
+  snapshot = Snapshot.read(world) catch Unreadable(_) { return }
+  var audit = Audit(world.plan)
+  history.each_chapter(world, snapshot, (id, chapter) => audit.add(id, chapter))
+  expect audit.finish(snapshot.whereabouts()) succeeds
+}
+
+test "a copy whose regions are of any two instants loses and doubles no vole, or is refused" {
+  run = record_a_run()
+  border = World.open_to_read("w").regions[1].start
+  for first in run {
+    for second in run {
+      Fs.write_file("w", concat([first.file[..border], second.file[border..]]))
+      expect_every_vole_or_refusal()
+    }
+  }
+}
+
+test "so it is with any slot spoiled at any instant" {
+  run = record_a_run()
+  at = World.open_to_read("w").regions[each(0..2)].slot(each(0..2)) + 9
+  for instant in run {
+    Fs.write_file("w", instant.file)
+    World.open_to_run("w").file.write_at(at, [~instant.file[at]])
+    expect_every_vole_or_refusal()
+  }
+}
+
+test "so it is with the file cut short at any instant" {
+  for instant in record_a_run() {
+    for size in 0..instant.file.size by 2048 {
+      Fs.write_file("w", instant.file[..size])
+      expect_every_vole_or_refusal()
+    }
+  }
 }
 
 test "a reader asks the islands to stop while it reads, and then lets them go on" {
