@@ -27,6 +27,8 @@
 - An island that began empty is "colonized" the first time, and not "recolonized".
 - In the CSV, season 0 counts the founders as born. Migrants that drown or are turned away count
   for the island that they were swimming to.
+- A file that has been cut short is refused by every command. So is a reading in which two neighbors
+  disagree about their crossings, as they may in a copy that was made while the islands ran.
 - A `new` that's killed leaves a file that every command refuses, and that has to be removed by hand.
 - `new` fails if the worst case for the plan is larger than the file system allows a file to be.
 - The world file needs a local file system. Locks and caches on a network's aren't supported.

@@ -8,6 +8,7 @@
 // receiver's, decides it alone: once the receiver `has_landed` the migrants, the sender's list of
 // them no longer counts, and either process can clear it.
 import bytes { Bytes }
+import ./archipelago
 import ./ecology { Ashore, Landing, Migrant, Vole }
 import ./moves
 import ./plan { IslandId, Plan, Season }
@@ -104,6 +105,20 @@ pub proof fn no_wait_for_the_finished(plan: Plan, island: Island, neighbor: Isla
 // Whether this island has dealt with the migrants of the sender's current season.
 pub fn Island.has_landed(self, sender: Island) -> Bool {
   @season > sender.season or (@season == sender.season and not @incoming.has(sender.id))
+}
+
+// Whether this island has got as far as a neighbor's state says that it has.
+pub fn Island.keeps_up_with(self, neighbor: Island) -> Bool {
+  claim result == archipelago.are_in_step(neighbor, self)
+
+  if @has_landed(neighbor) { return true }
+
+  // The neighbor's migrants are still at sea, and it has only landed ours if we have sent them.
+  neighbor.outgoing.has(@id)
+    and (@season == neighbor.season
+      or (@season == neighbor.season - 1
+        and neighbor.incoming.has(@id)
+        and not @incoming.has(neighbor.id)))
 }
 
 // How many times a vole counts as being in the water between two islands.

@@ -49,6 +49,11 @@ pub fn regions(plan: Plan, header_size: Size) -> List<Region> {
   all
 }
 
+pub fn file_size(all: [Region]) -> Int {
+  last = all.last() else panic("a plan has an island")
+  last.presence + 1
+}
+
 // An island can fill up with settlers while all its former residents are still at sea.
 fn largest_state(plan: Plan, id: IslandId) -> Int {
   overhead + 2 * plan.sites[id].room * vole_size + plan.neighbors(id).size * neighbor_size

@@ -33,6 +33,7 @@ pub fn Snapshot.read(world: World) -> Snapshot {
     for id in 0..count { _ = locks.try_lock_to_read(world, id) }
     if try_read(world) is some(snapshot) {
       for id in 0..count { locks.unlock_region(world, id) }
+      if snapshot.find_straggler(world.plan) is some(id) { fail world.damaged(id) }
       return snapshot
     }
 
@@ -64,6 +65,27 @@ fn try_read(world: World) -> Snapshot? {
   }
 
   if stamps(world) == before { Snapshot { regions } } else { none }
+}
+
+// Returns an island that's further behind a neighbor than any run leaves it. Its latest slot has
+// been spoiled, or the file was copied while it changed.
+fn Snapshot.find_straggler(self, plan: Plan) -> IslandId? {
+  claim (result is none) == @is_in_step(plan)
+
+  for route in plan.routes {
+    (one, other) = (@regions[route.from].island, @regions[route.to].island)
+    if not one.keeps_up_with(other) { return route.from }
+    if not other.keeps_up_with(one) { return route.to }
+  }
+
+  none
+}
+
+// So no reading of a run has a straggler, even halfway through a crossing.
+pub proof fn a_run_is_in_step(plan: Plan, snapshot: Snapshot) {
+  require archipelago.are_sound(plan, snapshot.regions.map(region => region.island))
+
+  claim snapshot.is_in_step(plan)
 }
 
 fn stamps(world: World) -> List<List<u8>?> {

@@ -130,11 +130,11 @@ test "so it is with any slot spoiled at any instant" {
   }
 }
 
-test "so it is with the file cut short at any instant" {
+test "a file that has been cut short is never taken for a world" {
   for instant in record_a_run() {
     for size in 0..instant.file.size by 2048 {
       Fs.write_file("w", instant.file[..size])
-      expect_every_vole_or_refusal()
+      expect World.open_to_read("w") fails Unreadable(:not_a_world)
     }
   }
 }

@@ -62,8 +62,9 @@ fn World.fill(self, header: [u8]) {
     }
   }
 
-  last = @regions.last() else panic("a plan has an island")
-  @file.resize(last.presence + 1)  // A world that's too large for the disk fails now, not later.
+  // A world that's too large to be a file fails now. A full disk only shows as the holes are
+  // filled.
+  @file.resize(layout.file_size(@regions))
   for id in 0..@plan.sites.size {
     (island, chapter) = Island.found(@plan, id)
     @write_slot(Saved { revision: 0, journal_size: @write_chapter(id, 0, chapter), island })
@@ -79,6 +80,7 @@ pub fn World.of(take file: io.File) -> World {
   payload = frame.read(file, signature.size, file.size()) else fail Unreadable.not_a_world
   plan = bytes.try_decode<Plan>(payload) else fail Unreadable.not_a_world
   regions = layout.regions(plan, signature.size + frame.header_size + payload.size)
+  if file.size() < layout.file_size(regions) { fail Unreadable.not_a_world }
   World { file, plan, regions }
 }
 
