@@ -508,6 +508,33 @@ test "an island stops if its world file is removed" with scenarios {
   })
 }
 
+test "so does one that's waiting, for a neighbor that can now never come" with scenarios {
+  with_world(short_plan, () => {
+    a = start("A")
+    wait(100ms)
+    main_host().run_function(() => io.remove("w"))
+    expect run_command("new plan w") == CommandResult {}
+    _ = start("B")
+    expect a.wait_for_exit(1m) == 1
+    expect a.stderr() == "islands: w: no such file or folder\n"
+  })
+}
+
+test "an island doesn't carry its seed into another world that's copied over its own"
+    with scenarios {
+  with_world(short_plan, () => {
+    write_file("other", short_plan.replace("seed 3", "seed 4"))
+    expect run_command("new other x") == CommandResult {}
+    a = start("A")
+    wait(100ms)
+    main_host().run_function(() => io.open_to_write("w").write_at(0, io.read("x")))
+    expect a.wait_for_exit(1m) == 1
+    expect a.stderr() == "islands: the world file has been overwritten or cut short\n"
+    run_to_end(["A", "B"])
+    expect_model_ending()
+  })
+}
+
 // It has enough voles that a change of one point in any rate shows, and A has a storm in season 12.
 const pinned_plan = """
   seed 8
