@@ -535,6 +535,35 @@ test "an island doesn't carry its seed into another world that's copied over its
   })
 }
 
+type Activity = resting | waiting | locked_out
+type Mishap = removed | renamed_over | overwritten | cut_short
+
+test "whatever an island is doing when it loses its world, it stops and writes nothing more"
+    with scenarios {
+  (activity, mishap) = (each(Activity.all), each(Mishap.all))
+  source = if activity is :resting { "seed 3\nseasons 5\nisland A 12 10" } else { short_plan }
+  with_world(source, () => {
+    write_file("other", source.replace("seed 3", "seed 4"))
+    expect run_command("new other x") == CommandResult {}
+    main_host().run_function(() => {
+      held = World.open_to_run("w")
+      if activity is :locked_out { expect locks.try_lock_to_read(held, 0) }
+      a = start_command("run w A --pace 10s")
+      wait(100ms)
+      match mishap {
+        :removed => io.remove("w")
+        :renamed_over => io.rename("x", "w")
+        :overwritten => held.file.write_at(0, io.read("x"))
+        :cut_short => held.file.resize(held.file.size() - 1)
+      }
+
+      before = digest(held.file.read_all())
+      expect a.wait_for_exit(11s) == 1
+      expect digest(held.file.read_all()) == before
+    })
+  })
+}
+
 // It has enough voles that a change of one point in any rate shows, and A has a storm in season 12.
 const pinned_plan = """
   seed 8
