@@ -29,6 +29,8 @@
   for the island that they were swimming to.
 - A file that has been cut short is refused by every command. So is a reading in which two neighbors
   disagree about their crossings, as they may in a copy that was made while the islands ran.
+- An island stops at its next turn if its file has been removed, cut short, or overwritten by a world
+  with another plan. Renaming the file does no harm.
 - A `new` that's killed leaves a file that every command refuses, and that has to be removed by hand.
 - `new` fails if the worst case for the plan is larger than the file system allows a file to be.
 - The world file needs a local file system. Locks and caches on a network's aren't supported.

@@ -74,6 +74,7 @@ fn try_turn(world: World, id: IslandId, partner: IslandId) -> Turn {
     after locks.lock_pair(_, _, _) returned _ { locks.unlock_pair(_, id, partner) returned _ }
   }
 
+  world.confirm()  // Any time may have passed since the last turn.
   locks.lock_pair(world, id, partner) catch Busy(busy) { return :held_up(:locked(busy.region)) }
   turn = take_turn(world, id, partner)  // A failure here ends the process, which frees the locks.
   locks.unlock_pair(world, id, partner)

@@ -1,5 +1,6 @@
 // The shared file: creating it, and loading and saving an island's region.
 import bytes { Bytes }
+import file_details
 import io
 import ./frame
 import ./island { Chapter, Island }
@@ -13,6 +14,7 @@ pub type World {
   pub readonly file: io.File,
   pub readonly plan: Plan,
   pub readonly regions: List<Region>,
+  plan_stamp: List<u8>,
 }
 
 // What a slot holds. Only the first `journal_size` bytes of the journal count.
@@ -20,11 +22,12 @@ pub data Saved { revision: Size, journal_size: Size, island: Island }
 
 pub Saved is Bytes { is_saved = true }
 
-pub type Unreadable = not_a_world | damaged(island: Text)
+pub type Unreadable = not_a_world | overwritten | damaged(island: Text)
 
 pub fn Unreadable.explain(self) -> Text {
   match self {
     :not_a_world => "that isn't a whole world file"
+    :overwritten => "the world file has been overwritten or cut short"
     :damaged(island) => "{island}'s region of the world file is damaged"
   }
 }
@@ -39,11 +42,13 @@ pub fn SyncFailed.explain(self) -> Text {
 
 // Creates the file, and fails if the name is taken.
 pub fn create(path: Path, plan: Plan) {
-  header = concat([signature, frame.wrap(bytes.encode(plan))])
+  framed = frame.wrap(bytes.encode(plan))
+  header = concat([signature, framed])
   world = World {
     file: io.create_new(path, none),
     plan,
     regions: layout.regions(plan, header.size),
+    plan_stamp: framed[..frame.header_size],
   }
 
   world.fill(header) catch e {
@@ -77,15 +82,26 @@ fn World.fill(self, header: [u8]) {
 
 pub fn World.of(take file: io.File) -> World {
   if file.read_exact(0, signature.size) != signature.bytes { fail Unreadable.not_a_world }
+  plan_stamp = frame.stamp(file, signature.size) else fail Unreadable.not_a_world
   payload = frame.read(file, signature.size, file.size()) else fail Unreadable.not_a_world
   plan = bytes.try_decode<Plan>(payload) else fail Unreadable.not_a_world
   regions = layout.regions(plan, signature.size + frame.header_size + payload.size)
   if file.size() < layout.file_size(regions) { fail Unreadable.not_a_world }
-  World { file, plan, regions }
+  World { file, plan, regions, plan_stamp }
 }
 
 pub fn World.open_to_read(path: Path) -> World { World.of(io.open(path)) }
 pub fn World.open_to_run(path: Path) -> World { World.of(io.open_to_write(path, create: false)) }
+
+// Fails unless the file still has a name, is whole, and has the plan that it was opened with.
+pub fn World.confirm(self) {
+  metadata = file_details.metadata_of(@file)
+  if metadata.links == 0 { fail @file.error(:missing) }
+  if metadata.size < layout.file_size(@regions)
+      or frame.stamp(@file, signature.size) != @plan_stamp {
+    fail Unreadable.overwritten
+  }
+}
 
 pub fn World.damaged(self, id: IslandId) -> Unreadable { :damaged(@plan.name(id)) }
 
