@@ -188,6 +188,23 @@ test "a lock that's only held for a moment isn't blamed for a long wait" with sc
   })
 }
 
+test "islands that take turns with a region aren't blamed one by one" with scenarios {
+  with_world(() => {
+    main_host().run_function(() => {
+      others = World.open_to_run("w")
+      locks.lock_pair(others, 1, 0)
+      a = start("A")
+      for turn in 0..8 {
+        wait(500ms)
+        locks.unlock_pair(others, 1 + turn % 2, 0)
+        locks.lock_pair(others, 2 - turn % 2, 0)
+      }
+
+      expect a.stderr() == "A: waiting for its turn at A's region, which others keep busy\n"
+    })
+  })
+}
+
 test "a second process takes over if the first one goes within a second" with scenarios {
   with_world(short_plan, () => {
     first = start("A")
