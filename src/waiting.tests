@@ -17,3 +17,34 @@ test "a lock that's gone by the time that the island asks whose it is isn't put 
   expect wait.explain_locked(own, 1, wait.began + 1s)
     == "its turn at B's region, which others keep busy"
 }
+
+type Rival = nobody | reader | b | c
+type Tries = Int where 1 <= it <= 7
+
+// The island fails to lock B's region four times a second, and asks each time who has it.
+test "a wait names just whoever has had the lock for a second" (spells: List<(Rival, Tries)>) {
+  (own, other) = two_processes()
+  var wait = Wait(0, 0s), seen = List<Rival>()
+  for (rival, tries) in spells {
+    locks.unlock_pair(other, 1, 2)
+    match rival {
+      :nobody => {}
+      :reader => { expect locks.try_lock_to_read(other, 1) }
+      :b => locks.lock_pair(other, 1, 1)
+      :c => locks.lock_pair(other, 2, 1)
+    }
+
+    for _ in 0..tries {
+      said = wait.explain_locked(own, 1, wait.began + 250ms * seen.size)
+      seen.push(rival)
+      if seen.size < 5 {
+        expect said is none
+      } else if rival is :nobody or seen.last_items(5).any(earlier => earlier != rival) {
+        expect said == "its turn at B's region, which others keep busy"
+      } else {
+        name = if rival is :reader { "a reader" } else { rival.name.upper_ascii() }
+        expect said == "{name}, which is paused or slow and has B's region locked"
+      }
+    }
+  }
+}
