@@ -52,8 +52,11 @@ fn try_lock_region(world: World, id: IslandId, holder: IslandId) -> Bool {
   try_lock(world, region.start, region.name_tags + holder + 1, :exclusive)
 }
 
-// Returns the island whose process has this region locked, if it's another process.
-pub fn holder(world: World, id: IslandId) -> IslandId? {
+pub type Holder = island(IslandId) | reader
+
+// Returns the other process that has this region locked. It takes several calls to find out, so the
+// answer may be wrong if the lock changes hands meanwhile.
+pub fn holder(world: World, id: IslandId) -> Holder? {
   // The locked tags come first, so this searches for how many there are.
   var low = 0, high = world.plan.sites.size
   while low < high {
@@ -65,7 +68,8 @@ pub fn holder(world: World, id: IslandId) -> IslandId? {
     }
   }
 
-  if low > 0 { low - 1 } else { none }
+  if low > 0 { return :island(low - 1) }
+  if is_locked(world, world.regions[id].start) { :reader } else { none }
 }
 
 // Readers share a region with each other, and keep islands out of it.

@@ -55,7 +55,8 @@ test "a lock says which island holds it" {
   (first, second) = two_processes()
   (id, partner, region) = (each(0..4), each(0..4), each(0..4))
   with_regions(first, id, partner, () => {
-    expect holder(second, region) == if region == id or region == partner { some(id) } else { none }
+    is_held = region == id or region == partner
+    expect holder(second, region) == if is_held { some(Holder.island(id)) } else { none }
   })
 
   expect holder(second, region) is none

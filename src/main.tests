@@ -194,8 +194,8 @@ test "islands that take turns with a region aren't blamed one by one" with scena
       others = World.open_to_run("w")
       locks.lock_pair(others, 1, 0)
       a = start("A")
-      for turn in 0..8 {
-        wait(500ms)
+      for turn in 0..16 {
+        wait(300ms)
         locks.unlock_pair(others, 1 + turn % 2, 0)
         locks.lock_pair(others, 2 - turn % 2, 0)
       }

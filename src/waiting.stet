@@ -2,7 +2,7 @@
 // couldn't say that, so the island sleeps and tries again.
 import io
 import tasks
-import ./locks
+import ./locks { Holder }
 import ./plan { IslandId }
 import ./world { World }
 
@@ -17,12 +17,20 @@ const longest_sleep = 250ms
 // Islands wait for each other all the time, so a wait is only worth a message after this long.
 const patience = 1s
 
+// A region that has been locked at every try, and who has had it lately.
+type Lockout {
+  region: IslandId,
+  since: MonotonicTime,
+  holder: Holder? = none,
+  held_since: MonotonicTime,
+}
+
 // The time that an island spends between two steps.
 pub type Wait {
   id: IslandId,
   pace: Duration,
   began: MonotonicTime,
-  locked_since: (IslandId, MonotonicTime)? = none,
+  lockout: Lockout? = none,
   last_message: Text? = none,
 }
 
@@ -59,7 +67,7 @@ fn Wait.explain_behind(
   needed: Set<IslandId>,
   now: MonotonicTime,
 ) -> Text? {
-  @locked_since = none
+  @lockout = none
   if now - @began < patience { return none }
 
   missing = needed.filter(other => not locks.is_attended(world, other))
@@ -78,15 +86,26 @@ fn Wait.explain_behind(
   message
 }
 
-// Other islands lock a region for a moment whenever they look at it, so a lock only counts once
-// it has been in the way at every try for a while.
+// Other islands lock a region for a moment whenever they look at it. So a lock only counts once it
+// has been in the way at every try for a while, and a holder once it has had it for half that long.
 fn Wait.explain_locked(edit self, world: World, region: IslandId, now: MonotonicTime) -> Text? {
-  since = if @locked_since is some((same, earlier)) and same == region { earlier } else { now }
-  @locked_since = (region, since)
-  if now - since < patience { return none }
+  if @lockout?.region != region { @lockout = Lockout { region, since: now, held_since: now } }
+  edit lockout = @lockout else panic("it has just been set")
 
-  holder = if locks.holder(world, region) is some(id) { world.plan.name(id) } else { "a reader" }
-  "{holder}, which is paused or slow and has {world.plan.name(region)}'s region locked"
+  // Most lockouts are over sooner than this, and asking at each would slow a crowded world.
+  if now - lockout.since < patience / 4 { return none }
+
+  latest = locks.holder(world, region)
+  if latest != lockout.holder { (lockout.holder, lockout.held_since) = (latest, now) }
+  if now - lockout.since < patience { return none }
+
+  place = "{world.plan.name(region)}'s region"
+  if latest is some(holder) and now - lockout.held_since >= patience / 2 {
+    name = if holder is :island(id) { world.plan.name(id) } else { "a reader" }
+    "{name}, which is paused or slow and has {place} locked"
+  } else {
+    "its turn at {place}, which others keep busy"
+  }
 }
 
 pub fn sleep(time: Duration) {

@@ -22,7 +22,9 @@ type Rival = nobody | reader | b | c
 type Tries = Int where 1 <= it <= 7
 
 // The island fails to lock B's region four times a second, and asks each time who has it.
-test "a wait names just whoever has had the lock for a second" (spells: List<(Rival, Tries)>) {
+test "after a second, a wait names just whoever has had the lock for the last half of one" (
+  spells: List<(Rival, Tries)>,
+) {
   (own, other) = two_processes()
   var wait = Wait(0, 0s), seen = List<Rival>()
   for (rival, tries) in spells {
@@ -39,7 +41,7 @@ test "a wait names just whoever has had the lock for a second" (spells: List<(Ri
       seen.push(rival)
       if seen.size < 5 {
         expect said is none
-      } else if rival is :nobody or seen.last_items(5).any(earlier => earlier != rival) {
+      } else if rival is :nobody or seen.last_items(3).any(earlier => earlier != rival) {
         expect said == "its turn at B's region, which others keep busy"
       } else {
         name = if rival is :reader { "a reader" } else { rival.name.upper_ascii() }
