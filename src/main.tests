@@ -238,6 +238,29 @@ test "an island names every neighbor that's missing" with scenarios {
   })
 }
 
+test "an island doesn't say that it's waiting for a neighbor that has done its part"
+    with scenarios {
+  with_world(plan_source.replace("seasons 6", "seasons 1"), () => {
+    main_host().run_function(() => {
+      world = World.open_to_run("w")
+      for id in 1..3 {
+        var island = world.load(id).island
+        chapter = island.begin_season(world.plan)
+        world.save(world.load(id), island, chapter)
+      }
+
+      // C is killed halfway through landing B's migrants.
+      var receiver = world.load(2).island
+      chapter = receiver.receive(world.plan, world.load(1).island)
+      world.save(world.load(2), receiver, chapter)
+    })
+
+    b = start("B")
+    wait(2s)
+    expect b.stderr() == "B: waiting for A, which isn't running\n"
+  })
+}
+
 test "a stalled crossing is named by those it holds up, and unrelated ones go on" with scenarios {
   with_world("{plan_source}\nisland D 8 4\nisland E 8 4\nroute D E 100", () => {
     main_host().run_function(() => {
