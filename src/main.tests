@@ -9,6 +9,7 @@ import server/scenarios {
 }
 import ./locks
 import ./model
+import ./plan { IslandId }
 
 const plan_source = """
   seed 3
@@ -51,6 +52,25 @@ fn start(name: Str) -> HostProcess { start_command("run w {name}") }
 // Runs these islands side by side, and expects them all to finish.
 fn run_to_end(names: [Str]) {
   for process in names.map(name => start(name)) { expect process.wait_for_exit(10m) == 0 }
+}
+
+// These each make one save, as an island that's killed just afterward would.
+fn save_beginning(world: World, id: IslandId) {
+  var island = world.load(id).island
+  chapter = island.begin_season(world.plan)
+  world.save(world.load(id), island, chapter)
+}
+
+fn save_landing(world: World, id: IslandId, from: IslandId) {
+  var island = world.load(id).island
+  chapter = island.receive(world.plan, world.load(from).island)
+  world.save(world.load(id), island, chapter)
+}
+
+fn save_seeing_off(world: World, id: IslandId, to: IslandId) {
+  var island = world.load(id).island
+  island.see_off(world.load(to).island)
+  world.save(world.load(id), island, none)
 }
 
 fn expect_every_vole_in_one_place() {
@@ -243,21 +263,41 @@ test "an island doesn't say that it's waiting for a neighbor that has done its p
   with_world(plan_source.replace("seasons 6", "seasons 1"), () => {
     main_host().run_function(() => {
       world = World.open_to_run("w")
-      for id in 1..3 {
-        var island = world.load(id).island
-        chapter = island.begin_season(world.plan)
-        world.save(world.load(id), island, chapter)
-      }
-
-      // C is killed halfway through landing B's migrants.
-      var receiver = world.load(2).island
-      chapter = receiver.receive(world.plan, world.load(1).island)
-      world.save(world.load(2), receiver, chapter)
+      for id in 1..3 { save_beginning(world, id) }
+      save_landing(world, 2, from: 1)
     })
 
     b = start("B")
     wait(2s)
     expect b.stderr() == "B: waiting for A, which isn't running\n"
+  })
+}
+
+// How far a neighbor of the hub got in its season before it was killed.
+type Stage = not_begun | begun | landed | saw_off
+
+test "an island names just those missing neighbors that have yet to land its migrants"
+    with scenarios {
+  stages = [each(Stage.all), each(Stage.all), each(Stage.all)]
+  var source = "seed 1\nseasons 1\nisland Hub 9 9"
+  for id in 1..=3 { source.add("\nisland N{id} 9 9\nroute Hub N{id} 100") }
+  with_world(source, () => {
+    main_host().run_function(() => {
+      world = World.open_to_run("w")
+      save_beginning(world, 0)
+      for index, stage in stages {
+        if stage is not :not_begun { save_beginning(world, index + 1) }
+        if stage is :landed | :saw_off { save_landing(world, index + 1, from: 0) }
+        if stage is :saw_off { save_seeing_off(world, 0, to: index + 1) }
+      }
+    })
+
+    hub = start("Hub")
+    wait(2s)
+    for index, stage in stages {
+      expect hub.stderr().contains("N{index + 1}, which isn't running")
+        == (stage is :not_begun | :begun)
+    }
   })
 }
 
@@ -394,17 +434,11 @@ test "a crossing that's killed after its first save is finished by the sender" w
   with_world(short_plan, () => {
     main_host().run_function(() => {
       world = World.open_to_run("w")
-      for id in 0..2 {
-        var island = world.load(id).island
-        chapter = island.begin_season(world.plan)
-        world.save(world.load(id), island, chapter)
-      }
-
-      var receiver = world.load(1).island
-      chapter = receiver.receive(world.plan, world.load(0).island)
-      world.save(world.load(1), receiver, chapter)
+      for id in 0..2 { save_beginning(world, id) }
+      save_landing(world, 1, from: 0)
 
       // The file now lists these voles in both regions.
+      receiver = world.load(1).island
       expect world.load(0).island.at_sea.any(migrant => receiver.residents.has(migrant.vole))
     })
 
