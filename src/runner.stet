@@ -132,7 +132,7 @@ fn receive(world: World, own: Saved, sender: Saved) -> Turn {
       }
   }
 
-  if own.island.must_wait_for(sender.island) { return held_up(own.island) }
+  if own.island.must_wait_for(sender.island) { return :held_up(:behind(own.island)) }
   if not own.island.can_receive(sender.island) { fail world.damaged(own.island.id) }
 
   var island = own.island, other = sender.island
@@ -148,7 +148,7 @@ fn receive(world: World, own: Saved, sender: Saved) -> Turn {
 fn see_off(world: World, own: Saved, receiver: Saved) -> Turn {
   proved require own.island.incoming.is_empty()
 
-  if own.island.must_wait_for(receiver.island) { return held_up(own.island) }
+  if own.island.must_wait_for(receiver.island) { return :held_up(:behind(own.island)) }
 
   var island = own.island
   island.see_off(receiver.island)
@@ -158,8 +158,4 @@ fn see_off(world: World, own: Saved, receiver: Saved) -> Turn {
 
 fn moved(island: Island, take chapter: Chapter) -> Turn {
   :moved(island.partner(), if island.incoming.is_empty() { chapter } else { none })
-}
-
-fn held_up(island: Island) -> Turn {
-  :held_up(:behind(island.partner(), Set.of(island.incoming + island.outgoing)))
 }

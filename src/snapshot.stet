@@ -2,12 +2,11 @@
 // because a paused island may hold one, and that's just when the ecologist wants to look.
 import ./archipelago { are_in_step, are_well_formed, places, places_at }
 import ./ecology { Vole }
-import ./frame
 import ./island { Island, in_water }
 import ./locks
 import ./plan { IslandId, Plan }
 import ./waiting
-import ./world { Saved, Unreadable, World }
+import ./world { Saved, Stamps, Unreadable, World }
 
 pub data Snapshot { regions: List<Saved> }
 
@@ -88,13 +87,8 @@ pub proof fn a_run_is_in_step(plan: Plan, snapshot: Snapshot) {
   claim snapshot.is_in_step(plan)
 }
 
-fn stamps(world: World) -> List<List<u8>?> {
-  var all = List<List<u8>?>()
-  for region in world.regions {
-    for index in 0..2 { all.push(frame.stamp(world.file, region.slot(index))) }
-  }
-
-  all
+fn stamps(world: World) -> List<Stamps> {
+  List.filled_by(world.regions.size, id => world.stamps(id))
 }
 
 pub spec fn is_at(islands: [Island], vole: Vole, place: Place) -> Bool {

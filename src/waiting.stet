@@ -2,13 +2,13 @@
 // couldn't say that, so the island sleeps and tries again.
 import io
 import tasks
+import ./island { Island }
 import ./locks { Holder }
 import ./plan { IslandId }
-import ./world { World }
+import ./world { Stamps, Unreadable, World }
 
 pub type Holdup =
-  // The neighbor hasn't got far enough. `needed` is all that the island needs to finish its season.
-  | behind(neighbor: IslandId, needed: Set<IslandId>)
+  | behind(waiter: Island)  // The partner of its next step hasn't got far enough.
   | locked(region: IslandId)
 
 const shortest_sleep = 200us
@@ -31,6 +31,7 @@ pub type Wait {
   pace: Duration,
   began: MonotonicTime,
   lockout: Lockout? = none,
+  landed: Map<IslandId, (Stamps, Bool)> = Map(),  // what `has_landed` last found of each neighbor
   last_message: Text? = none,
 }
 
@@ -41,7 +42,7 @@ pub fn Wait.new(id: IslandId, pace: Duration) -> Wait {
 pub fn Wait.pause(edit self, world: World, holdup: Holdup) {
   now = Clock.monotonic()
   reason = match holdup {
-    :behind(neighbor, needed) => @explain_behind(world, neighbor, needed, now)
+    :behind(waiter) => @explain_behind(world, waiter, now)
     :locked(region) => @explain_locked(world, region, now)
   }
 
@@ -60,21 +61,20 @@ pub fn Wait.end(self, world: World) {
 
 // Where the routes form a ring, the neighbor may be running and only be behind because of another
 // neighbor that's missing. So this names those too.
-fn Wait.explain_behind(
-  edit self,
-  world: World,
-  neighbor: IslandId,
-  needed: Set<IslandId>,
-  now: MonotonicTime,
-) -> Text? {
+fn Wait.explain_behind(edit self, world: World, waiter: Island, now: MonotonicTime) -> Text? {
   @lockout = none
   if now - @began < patience { return none }
 
-  missing = needed.filter(other => not locks.is_attended(world, other))
+  // A neighbor that has landed our migrants has sent its own too, so this season can end without
+  // it.
+  missing = waiter.outgoing.filter(
+    other => not locks.is_attended(world, other) and not @has_landed(world, other, waiter)
+  )
 
   // A neighbor with the same pace may just be resting.
   if missing.is_empty() and now - @began < patience + @pace { return none }
 
+  neighbor = waiter.partner()
   state = if missing.has(neighbor) { "isn't running" } else { "is paused or behind" }
   var message = "{world.plan.name(neighbor)}, which {state}"
   for other in missing {
@@ -84,6 +84,19 @@ fn Wait.explain_behind(
   }
 
   message
+}
+
+// A neighbor that was killed halfway through a crossing is still on the waiter's list, so this
+// looks at its own state. That's only for a message, so it takes no lock.
+fn Wait.has_landed(edit self, world: World, neighbor: IslandId, waiter: Island) -> Bool {
+  stamps = world.stamps(neighbor)
+  if @landed.get(neighbor) is some((seen, answer)) and seen == stamps { return answer }
+
+  // It may be torn by a save. If it's really damaged, the step that needs it will say so.
+  saved = world.load(neighbor) catch Unreadable(_) { return false }
+  has_landed = saved.island.has_landed(waiter)
+  @landed[neighbor] = (stamps, has_landed)
+  has_landed
 }
 
 // Other islands lock a region for a moment whenever they look at it. So a lock only counts once it

@@ -120,6 +120,13 @@ pub fn World.load(self, id: IslandId) -> Saved {
   newest else fail @damaged(id)
 }
 
+pub type Stamps = List<List<u8>?>
+
+// Returns bytes that change whenever the island is saved.
+pub fn World.stamps(self, id: IslandId) -> Stamps {
+  [0, 1].map(index => frame.stamp(@file, @regions[id].slot(index)))
+}
+
 // Returns the chapter at this position in an island's journal, and moves the position past it.
 pub fn World.read_chapter(self, id: IslandId, edit position: Size, journal_size: Size) -> Chapter {
   start = @regions[id].journal_start
