@@ -558,6 +558,46 @@ test "life follows a vole from one island's journal to another's" with scenarios
   })
 }
 
+test "status shows a crossing that its sender has to finish" with scenarios {
+  with_world(exodus_plan, () => {
+    main_host().run_function(() => {
+      world = World.open_to_run("w")
+      for id in 0..2 { save_beginning(world, id) }
+      for id in 0..2 { save_landing(world, id, from: 1 - id) }
+    })
+
+    expect run_command("status w").stdout == """
+      ISLAND  SEASON  VOLES  AT SEA  PROCESS  NEXT
+      A          1/1    0/2       0  no       finish the crossing to B
+      B          1/1  3/900       0  no       finish the crossing to A
+
+      """
+  })
+}
+
+test "the picture's axis runs to the plan's last season, however far the islands have got"
+    with scenarios {
+  with_world(() => {
+    picture = run_command("chart w --format svg").stdout
+    expect picture.contains(`<text x="930.00" y="357">6</text>`)
+    expect picture.contains("The vole is alive at season 0 of 6,")
+  })
+}
+
+test "a chapter that's whole, but of the wrong season, is damage" with scenarios {
+  with_world(exodus_plan, () => {
+    main_host().run_function(() => {
+      world = World.open_to_run("w")
+      var island = world.load(0).island
+      var chapter = island.begin_season(world.plan)
+      chapter.season = 0
+      world.save(world.load(0), island, chapter)
+    })
+
+    expect run_command("chart w") == refusal("A's region of the world file is damaged")
+  })
+}
+
 test "the CSV has a row for each island and season" with scenarios {
   with_world(exodus_plan, () => {
     run_to_end(["A", "B"])
