@@ -273,6 +273,24 @@ test "an island doesn't say that it's waiting for a neighbor that has done its p
   })
 }
 
+test "nor for one that does its part during the wait" with scenarios {
+  with_world(() => {
+    b = start("B")
+    wait(2s)
+    main_host().run_function(() => {
+      world = World.open_to_run("w")
+      save_beginning(world, 2)
+      save_landing(world, 2, from: 1)
+    })
+
+    wait(1s)
+    expect b.stderr().lines() == [
+      "B: waiting for A, which isn't running, and for C, which isn't running",
+      "B: waiting for A, which isn't running",
+    ]
+  })
+}
+
 // How far a neighbor of the hub got in its season before it was killed.
 type Stage = not_begun | begun | landed | saw_off
 
