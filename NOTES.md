@@ -5,6 +5,14 @@
   as turned away. It doesn't swim home.
 - The spec doesn't say what counts as a recolonization. Here an island is extinct when a season
   ends with no vole on it, and recolonized when a later one ends with any, even a lone male.
+- The spec gives no speed. Each crossing reloads and rewrites all of both islands' voles, so an island
+  with room for 100,000 and 100 neighbors takes about six seconds a season. Saving only what changes
+  would be faster, and needs a new file format.
+- The spec gives no sizes. The file has room for the worst case, so on ext4 `new` refuses 100 islands
+  that are all neighbors, with room for 10,000 and 10,000 seasons, though they'd use far less. Journals
+  that grow as needed would lift that, and need a new file format too.
+- A `new` that's killed leaves a file that every command refuses, and that has to be removed by hand.
+  Should a second `new` replace it? Here it doesn't, since it might be a damaged world.
 
 ## Rules that must always hold
 1. Every living vole is in exactly one place, even if a process dies halfway through a crossing.
@@ -34,6 +42,5 @@
   disagree about their crossings, as they may in a copy that was made while the islands ran.
 - An island stops at its next turn if its file has been removed, cut short, or overwritten by a world
   with another plan. Renaming the file does no harm.
-- A `new` that's killed leaves a file that every command refuses, and that has to be removed by hand.
 - `new` fails if the worst case for the plan is larger than the file system allows a file to be.
 - The world file needs a local file system. Locks and caches on a network's aren't supported.

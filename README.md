@@ -63,7 +63,8 @@ land a neighbor's migrants, an island locks both regions, the lower first. One w
 region decides the crossing, and a second clears the sender's list. If the process dies in between,
 that list no longer counts, and the sender clears it itself (src/island.stet).
 
-The file is sparse: `ls` shows room for the worst case, and `du` what's used.
+The file is sparse: `ls` shows room for the worst case, and `du` what's used. Only copy it
+while no island is running or all are paused, or the copy may be refused as damaged.
 
 ## What's proved
 
@@ -91,11 +92,14 @@ For single steps:
   as finished.
 - A reader only accepts a reading if the slots' stamps were the same before and after it. That such
   a reading is of one moment is only tested, by interrupting a reader at each of its reads.
+- A reader refuses a file in which two neighbors disagree about their crossings, and no run leaves
+  them like that. That what it accepts of a spoiled file still has every vole is only tested.
 - Each journal entry has the season and the population that its step left the island with. A chart
   takes a season's population from the last entry that it's given for it, and its extinctions and
   (re)colonizations are exactly those in the populations. Reading the journals is only tested.
-- In the population model, no vole outlives eight seasons. Pups need a male, never come in winter,
-  and number at most five for each female. That an island passes it the right season is only tested.
+- In the population model, no vole outlives eight seasons. Pups never come in winter, need a male
+  at the start of the season, and number at most five for each female then. That their parents
+  survive the season's deaths, and that an island passes in the right season, are only tested.
 - Each island, season and landing has its own stream number for its dice. That each step uses its
   own is only tested.
 
@@ -107,6 +111,7 @@ The rest is only tested:
   and SIGSTOP. One seed's story and one new world's bytes are pinned to the file's signature.
 - That a region has room for the worst case, even beside a much larger island.
 - The file's format and its recovery, which bytes a lock covers, and the messages about waiting.
+- That a file which is cut short is refused, and that an island stops if it loses its file.
 - The population model's rates, the reports, the drawing of the charts, and the plan's parser, apart
   from a proof that it allows two islands one route at most.
 
