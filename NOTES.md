@@ -1,18 +1,10 @@
 # Notes
 
 ## Open questions
-- The spec doesn't say what becomes of a migrant that finds no room. Here it dies, and is recorded
-  as turned away. It doesn't swim home.
-- The spec doesn't say what counts as a recolonization. Here an island is extinct when a season
-  ends with no vole on it, and recolonized when a later one ends with any, even a lone male.
-- The spec gives no speed. Each crossing reloads and rewrites all of both islands' voles, so an island
-  with room for 100,000 and 100 neighbors takes about six seconds a season. Saving only what changes
-  would be faster, and needs a new file format.
-- The spec gives no sizes. The file has room for the worst case, so on ext4 `new` refuses 100 islands
-  that are all neighbors, with room for 10,000 and 10,000 seasons, though they'd use far less. Journals
-  that grow as needed would lift that, and need a new file format too.
-- A `new` that's killed leaves a file that every command refuses, and that has to be removed by hand.
-  Should a second `new` replace it? Here it doesn't, since it might be a damaged world.
+- A forecast's loss of an island is the plan with that line struck out. That moves the later islands
+  up the plan, and an island's dice go by its place in it. So even the loss of an empty island with no
+  routes changes each seed's story, and a loss can seem to help. Should the others keep their dice?
+  Here they don't, so that a loss can be replayed as a world. Compare intervals, and not single seeds.
 
 ## Rules that must always hold
 1. Every living vole is in exactly one place, even if a process dies halfway through a crossing.
@@ -21,8 +13,15 @@
 4. An island that must wait for a missing neighbor says which one.
 5. The same seed tells the same story, however the processes are scheduled, paused or killed.
 6. An island never holds more voles than it has room for.
+7. Each run of a forecast, with or without a loss, tells exactly the story that the islands' own
+   processes tell for that plan and seed.
+8. With the same plan and seeds, the number of runs that lasted never rises with a later season or a
+   higher floor.
 
 ## Other rules
+- A migrant that finds no room dies, and is recorded as turned away. It doesn't swim home.
+- An island is extinct when a season ends with no vole on it, and recolonized when a later one ends
+  with any, even a lone male.
 - A power cut is survived like a kill. A failed sync isn't, since the kernel may have dropped any
   island's writes: the island stops, and advises a new world from the same plan. If the old one is
   run on anyway, it tells the same story or is refused as damaged.
@@ -44,3 +43,11 @@
   with another plan. Renaming the file does no harm.
 - `new` fails if the worst case for the plan is larger than the file system allows a file to be.
 - The world file needs a local file system. Locks and caches on a network's aren't supported.
+- A forecast whose seeds would pass 9,223,372,036,854,775,807 exits with 1, and prints nothing.
+- A forecast gives the chance of lasting to each quarter of the seasons, rounded up, without repeats.
+  Of the runs that were lost soonest, it names the lowest seed.
+- A forecast's percentages have one decimal, with halves rounded up. Only exactly none shows as 0.0%,
+  and only exactly all as 100.0%. That goes for the ends of an interval too. Its counts have no commas.
+- The table of losses has the fewest lasted first. Ties keep islands before routes, each in the plan's
+  order, which is also the CSV's order. A route's ends are named in the order of its line.
+- Without its only island, a plan is lost in season 0, and ends with no voles and no islands.
