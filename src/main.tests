@@ -8,6 +8,7 @@ import server/scenarios {
   start_command, wait, write_file,
 }
 import ./locks
+import ./lockstep
 import ./model
 import ./plan { IslandId }
 
@@ -95,6 +96,20 @@ test "islands that run at once tell the model's story, however they're scheduled
   with_world(() => {
     simulate(only: [], () => run_to_end(["C", "A", "B"]))
     expect_model_ending()
+  })
+}
+
+test "they end in just the states that they do in lockstep" with scenarios {
+  source = "{plan_source}\nroute C A 100"
+  with_world(source, () => {
+    simulate(only: [], () => run_to_end(["C", "A", "B"]))
+    plan = plan_text.parse(source)
+    var islands = lockstep.found(plan)
+    for _ in 0..plan.seasons { lockstep.play_season(plan, edit islands) }
+    main_host().run_function(() => {
+      world = World.open_to_read("w")
+      for island in islands { expect world.load(island.id).island == island }
+    })
   })
 }
 
