@@ -1,0 +1,70 @@
+// What a forecast keeps of one seed's story.
+import ./island { Island }
+import ./lockstep
+import ./plan { Plan }
+
+// One island's fortunes, in one run or added up over many.
+pub data Tally {
+  occupied: Int = 0,  // seasons, from season 1, that ended with a vole there
+  died_out: Int = 0,
+  colonized: Int = 0,  // recolonizations too
+  bred: Int = 0,       // colonizations that were followed by a pup
+}
+
+pub data Story {
+  // All the voles at the end of each season, from season 0. It stops early if there are none.
+  voles: List<Int>,
+  occupied: Int,  // how many islands have voles at the end
+  tallies: List<Tally>,
+}
+
+pub fn play(plan: Plan) -> Story {
+  var islands = lockstep.found(plan)
+  var watches = islands.map(island => Watch(island.residents.size, island.numbered))
+  var voles: List<Int> = [count_voles(islands)]
+  for _ in 1..=plan.seasons {
+    if voles.last() == 0 { break }  // Nothing more can happen.
+    lockstep.play_season(plan, edit islands)
+    for id, island in islands {
+      watches[id].end_season(island.residents.size, island.numbered)
+    }
+
+    voles.push(count_voles(islands))
+  }
+
+  Story {
+    voles,
+    occupied: watches.count(watch => watch.is_occupied),
+    tallies: watches.map(watch => watch.tally),
+  }
+}
+
+fn count_voles(islands: [Island]) -> Int { islands.sum(island => island.residents.size) }
+
+pub fn Story.lost_in(self, floor: Int) -> Int? { @voles.find_where(voles => voles < floor) }
+
+// Keeps an island's tally as the seasons go by. A Timeline of each would take gigabytes in the
+// largest plans.
+type Watch { is_occupied: Bool, numbered: Size, awaits_pup: Bool = false, tally: Tally = Tally {} }
+
+fn Watch.new(population: Size, numbered: Size) -> Watch {
+  Watch { is_occupied: population > 0, numbered }
+}
+
+// `numbered` is how many voles have been born on the island so far.
+fn Watch.end_season(edit self, population: Size, numbered: Size) {
+  // A pup counts even if the island dies out in the season of its birth.
+  if @awaits_pup and numbered > @numbered {
+    @tally.bred += 1
+    @awaits_pup = false
+  }
+
+  is_occupied = population > 0
+  if is_occupied { @tally.occupied += 1 }
+  if is_occupied != @is_occupied {
+    if is_occupied { @tally.colonized += 1 } else { @tally.died_out += 1 }
+    @awaits_pup = is_occupied
+  }
+
+  (@is_occupied, @numbered) = (is_occupied, numbered)
+}
