@@ -6,9 +6,12 @@ import ./audit { Audit, Discrepancy }
 import ./chart_csv
 import ./chart_svg
 import ./chart_text
+import ./forecast { Floor, Runs }
+import ./forecast_text
 import ./history
 import ./life
 import ./locks
+import ./plan { Plan }
 import ./plan_text { Mistake }
 import ./reports
 import ./runner { AlreadyRunning }
@@ -27,6 +30,8 @@ type Command =
   | life(world: cli.File, vole: Text)  // tell the life of one vole, such as Holm-12
   | check(world: cli.File)  // account for every vole that was ever born
   | chart(world: cli.File, Chart)  // chart extinctions and recolonizations
+  // play a plan with many seeds, for the chance that the vole lasts
+  | forecast(plan: cli.File, Forecast)
 
 data Run {
   pace: Pace = 0s,  // rest this long after each season, as in 500ms
@@ -37,11 +42,17 @@ data Chart {
   format: Format = :text,  // what to print
 }
 
+data Forecast {
+  runs: Runs = 100,  // how many seeds to play, from the plan's own
+  floor: Floor = 1,  // a run is lost once it has fewer voles than this
+}
+
 type Format = text | svg | csv
 type Pace = Duration where it >= 0s
 
 Islands is cli.Cli { command as "COMMAND" }
 Chart is cli.Cli { format as "--format" }
+Forecast is cli.Cli { runs as "--runs N", floor as "--floor N" }
 Run is cli.Cli { pace as "--pace TIME", verbose as "-v --verbose" }
 
 type Refusal { message: Text }
@@ -59,8 +70,10 @@ claim never uses World.write_chapter except [World.save, World.fill]
 claim never uses Disk.write_at except [World.write_slot, World.write_chapter, World.fill]
 claim never uses World.open_to_run except [run]
 
+fn read_plan(file: cli.File) -> Plan { plan_text.parse(io.read_text(file.path())) }
+
 fn create(plan_file: cli.File, world_file: cli.File) {
-  world.create(world_file.path(), plan_text.parse(io.read_text(plan_file.path())))
+  world.create(world_file.path(), read_plan(plan_file))
 }
 
 fn run(file: cli.File, name: Str, options: Run) {
@@ -108,6 +121,15 @@ fn chart(world: World, format: Format) {
   })
 }
 
+fn print_forecast(plan: Plan, options: Forecast) {
+  (runs, floor) = (options.runs, options.floor)
+  if not forecast.has_seeds_for(plan, runs) {
+    fail Refusal { message: "{runs} runs would pass the largest seed, which is {Int.max_value()}" }
+  }
+
+  io.write_stdout(forecast_text.report(plan, floor, forecast.play(plan, runs, floor)))
+}
+
 fn perform(command: Command) {
   match command {
     :new(plan_file, world_file) => create(plan_file, world_file)
@@ -117,6 +139,7 @@ fn perform(command: Command) {
     :life(file, vole) => tell_life(World.open_to_read(file.path()), vole)
     :check(file) => check(World.open_to_read(file.path()))
     :voles(file) => voles(World.open_to_read(file.path()))
+    :forecast(file, options) => print_forecast(read_plan(file), options)
   }
 }
 

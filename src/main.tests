@@ -745,3 +745,98 @@ test "a file with this signature always has the same layout, and a seed the same
     expect_model_ending()
   })
 }
+
+// Expects this of a forecast on a machine that has only the plan.
+fn expect_forecast(source: Str, options: Str, expected: CommandResult) {
+  scenarios.run(main, autostart: false, files: [("plan", source.bytes)], () => {
+    expect run_command("forecast plan {options}") == expected
+  })
+}
+
+const chain_plan = """
+  seed 7
+  seasons 160
+  island Hamar 160 90
+  island Linga 50 20
+  island Holm 36 12
+  island Skerry 24 8
+  island Stack 30 0
+  island Farray 60 16
+  route Hamar Linga 300
+  route Hamar Holm 700
+  route Linga Holm 350
+  route Holm Skerry 250
+  route Skerry Stack 300
+  route Stack Farray 600
+  """
+
+test "a forecast gives the chance of lasting, by quarters, and each island's fortunes"
+    with scenarios {
+  stdout = """
+    Seeds: 7 to 26
+    Floor: 50
+    Lasted to season 160: 7 of 20, or 35.0% (95% interval 18.1% to 56.7%)
+    Lost soonest: seed 18, in season 16
+
+    SEASON  LASTED  CHANCE    LOW   HIGH
+        40      18   90.0%  69.9%  97.2%
+        80      16   80.0%  58.4%  91.9%
+       120      12   60.0%  38.7%  78.1%
+       160       7   35.0%  18.1%  56.7%
+
+    ISLAND  OCCUPIED  DIED OUT  COLONIZED  BRED
+    Hamar      97.4%         4          3     1
+    Linga      97.7%         5          4     3
+    Holm       98.0%         6          5     5
+    Skerry     95.3%        31         30    22
+    Stack      85.6%        79         94    52
+    Farray     61.0%        82         71     9
+
+    """
+  expect_forecast(chain_plan, "--runs 20 --floor 50", CommandResult { stdout })
+}
+
+test "it has a hundred runs, repeats no quarter, and doesn't lose a run that's at the floor"
+    with scenarios {
+  source = "seed 0\nseasons 3\nsurvival 100\nfertility 0\nisland Holm 10 4\nisland Stack 5 0"
+  stdout = """
+    Seeds: 0 to 99
+    Floor: 4
+    Lasted to season 3: 100 of 100, or 100.0% (95% interval 96.3% to 100.0%)
+    Lost soonest: none
+
+    SEASON  LASTED  CHANCE    LOW    HIGH
+         1     100  100.0%  96.3%  100.0%
+         2     100  100.0%  96.3%  100.0%
+         3     100  100.0%  96.3%  100.0%
+
+    ISLAND  OCCUPIED  DIED OUT  COLONIZED  BRED
+    Holm      100.0%         0          0     0
+    Stack       0.0%         0          0     0
+
+    """
+  expect_forecast(source, "--floor 4", CommandResult { stdout })
+}
+
+const last_seeds_plan = "seed 9223372036854775806\nseasons 8\nsurvival 0\nisland Holm 10 4"
+
+test "a forecast refuses a bad plan, and seeds past the largest" with scenarios {
+  expect_forecast(
+    "seed 1\nisland A",
+    "",
+    refusal("line 2 of the plan: expected `island NAME ROOM VOLES`"),
+  )
+  expect_forecast(
+    last_seeds_plan,
+    "--runs 3",
+    refusal("3 runs would pass the largest seed, which is 9223372036854775807"),
+  )
+}
+
+test "runs or a floor out of range are a wrong command line" with scenarios {
+  (option, value) = each(("--runs", "0"), ("--runs", "100001"), ("--floor", "0"), ("--floor", "-1"))
+  with_world(() => {
+    result = run_command("forecast plan {option} {value}")
+    expect result.exit_code == 2 and result.stdout == "" and result.stderr.contains(option)
+  })
+}

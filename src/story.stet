@@ -11,6 +11,13 @@ pub data Tally {
   bred: Int = 0,       // colonizations that were followed by a pup
 }
 
+pub fn Tally.add(edit self, other: Tally) {
+  @occupied += other.occupied
+  @died_out += other.died_out
+  @colonized += other.colonized
+  @bred += other.bred
+}
+
 pub data Story {
   // All the voles at the end of each season, from season 0. It stops early if there are none.
   voles: List<Int>,

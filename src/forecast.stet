@@ -1,0 +1,53 @@
+// Plays a plan with many seeds, and counts how often the vole lasts.
+import parallel
+import ./chance { Share }
+import ./plan { Plan }
+import ./story { Story, Tally }
+
+pub type Runs = Int where 1 <= it <= 100_000
+pub type Floor = Int where it >= 1
+
+// How one run turned out. `voles` and `occupied` are as of the last season.
+pub data Outcome { seed: Int, lost_in: Int?, voles: Int, occupied: Int }
+
+// Has an outcome for each seed, in rising order, and a tally for each island.
+pub data Forecast { outcomes: List<Outcome>, tallies: List<Tally> }
+
+// This many runs are played side by side. Their stories are then summed up and dropped.
+const batch_size = 256
+
+pub fn has_seeds_for(plan: Plan, runs: Runs) -> Bool { plan.seed <= Int.max_value() - (runs - 1) }
+
+pub fn play(plan: Plan, runs: Runs, floor: Floor) -> Forecast {
+  require has_seeds_for(plan, runs)
+
+  var outcomes = List<Outcome>(), tallies = List.filled(plan.sites.size, Tally {})
+  while outcomes.size < runs {
+    seeds = List.filled_by(
+      min(batch_size, runs - outcomes.size),
+      index => plan.seed + outcomes.size + index,
+    )
+    for index, told in parallel.map(seeds, seed => story.play(Plan { ..plan, seed })) {
+      outcomes.push(outcome(seeds[index], told, floor))
+      for id, tally in told.tallies { tallies[id].add(tally) }
+    }
+  }
+
+  Forecast { outcomes, tallies }
+}
+
+fn outcome(seed: Int, told: Story, floor: Floor) -> Outcome {
+  voles = told.voles.last() else panic("a story has a season 0")
+  Outcome { seed, lost_in: told.lost_in(floor), voles, occupied: told.occupied }
+}
+
+// The runs that weren't lost in this season or an earlier one.
+pub fn Forecast.lasted(self, season: Int) -> Share {
+  lost = @outcomes.count(run => run.lost_in is some(lost_in) and lost_in <= season)
+  Share { part: @outcomes.size - lost, whole: @outcomes.size }
+}
+
+// Returns the season and the seed of the run that was lost first. A tie goes to the lower seed.
+pub fn Forecast.lost_soonest(self) -> (Int, Int)? {
+  @outcomes.filter_map(run => run.lost_in.map(season => (season, run.seed))).min()
+}
