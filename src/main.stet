@@ -7,6 +7,7 @@ import ./chart_csv
 import ./chart_svg
 import ./chart_text
 import ./forecast { Floor, Runs }
+import ./forecast_csv
 import ./forecast_text
 import ./history
 import ./life
@@ -43,16 +44,22 @@ data Chart {
 }
 
 data Forecast {
-  runs: Runs = 100,  // how many seeds to play, from the plan's own
-  floor: Floor = 1,  // a run is lost once it has fewer voles than this
+  runs: Runs = 100,                // how many seeds to play, from the plan's own
+  floor: Floor = 1,                // a run is lost once it has fewer voles than this
+  format: ForecastFormat = :text,  // what to print
 }
 
 type Format = text | svg | csv
+type ForecastFormat = text | csv
 type Pace = Duration where it >= 0s
 
 Islands is cli.Cli { command as "COMMAND" }
 Chart is cli.Cli { format as "--format" }
-Forecast is cli.Cli { runs as "--runs N", floor as "--floor N" }
+
+Forecast is cli.Cli {
+  runs as "--runs N", floor as "--floor N", format as "--format"
+}
+
 Run is cli.Cli { pace as "--pace TIME", verbose as "-v --verbose" }
 
 type Refusal { message: Text }
@@ -127,7 +134,11 @@ fn print_forecast(plan: Plan, options: Forecast) {
     fail Refusal { message: "{runs} runs would pass the largest seed, which is {Int.max_value()}" }
   }
 
-  io.write_stdout(forecast_text.report(plan, floor, forecast.play(plan, runs, floor)))
+  whole = forecast.play(plan, runs, floor)
+  io.write_stdout(match options.format {
+    :text => forecast_text.report(plan, floor, whole)
+    :csv => forecast_csv.header + forecast_csv.rows("", whole)
+  })
 }
 
 fn perform(command: Command) {

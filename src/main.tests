@@ -833,10 +833,31 @@ test "a forecast refuses a bad plan, and seeds past the largest" with scenarios 
   )
 }
 
-test "runs or a floor out of range are a wrong command line" with scenarios {
-  (option, value) = each(("--runs", "0"), ("--runs", "100001"), ("--floor", "0"), ("--floor", "-1"))
+test "runs or a floor out of range, or a chart's format, are a wrong command line" with scenarios {
+  (option, value) = each(
+    ("--runs", "0"),
+    ("--runs", "100001"),
+    ("--floor", "0"),
+    ("--floor", "-1"),
+    ("--format", "svg"),
+  )
   with_world(() => {
     result = run_command("forecast plan {option} {value}")
     expect result.exit_code == 2 and result.stdout == "" and result.stderr.contains(option)
   })
+}
+
+test "a forecast's CSV has a row for each run, up to the largest seed" with scenarios {
+  stdout = """
+    without,seed,lost_in,voles,islands
+    ,9223372036854775806,1,0,0
+    ,9223372036854775807,1,0,0
+
+    """
+  expect_forecast(last_seeds_plan, "--runs 2 --format csv", CommandResult { stdout })
+  expect_forecast(
+    last_seeds_plan,
+    "--runs 3 --format csv",
+    refusal("3 runs would pass the largest seed, which is 9223372036854775807"),
+  )
 }
