@@ -1,6 +1,7 @@
 // Plays a plan with many seeds, and counts how often the vole lasts.
 import parallel
 import ./chance { Share }
+import ./loss { Loss }
 import ./plan { Plan }
 import ./story { Story, Tally }
 
@@ -34,6 +35,18 @@ pub fn play(plan: Plan, runs: Runs, floor: Floor) -> Forecast {
   }
 
   Forecast { outcomes, tallies }
+}
+
+// Plays the same seeds without one island or route.
+pub fn play_without(plan: Plan, loss: Loss, runs: Runs, floor: Floor) -> Forecast {
+  require has_seeds_for(plan, runs)
+
+  if loss.strike_from(plan) is some(rest) { return play(rest, runs, floor) }
+  outcomes = List.filled_by(runs, index => {
+    Outcome { seed: plan.seed + index, lost_in: 0, voles: 0, occupied: 0 }
+  })
+
+  Forecast { outcomes, tallies: [] }
 }
 
 fn outcome(seed: Int, told: Story, floor: Floor) -> Outcome {

@@ -8,6 +8,11 @@ pub fn report(plan: Plan, floor: Floor, forecast: Forecast) -> Text {
   [summary(plan, floor, forecast), quarters(plan, forecast), islands(plan, forecast)].join("\n")
 }
 
+// Each loss has its label and the runs that lasted. Those that tie stay in the order given.
+pub fn losses(labeled: [(Text, Share)]) -> Text {
+  "\n" + chances("WITHOUT", :left, labeled.sorted_by(((_, lasted)) => lasted.part))
+}
+
 fn summary(plan: Plan, floor: Floor, forecast: Forecast) -> Text {
   lasted = forecast.lasted(plan.seasons)
   chance = "{lasted.percentage()} (95% interval {lasted.low()} to {lasted.high()})"

@@ -12,6 +12,7 @@ import ./forecast_text
 import ./history
 import ./life
 import ./locks
+import ./loss
 import ./plan { Plan }
 import ./plan_text { Mistake }
 import ./reports
@@ -46,6 +47,7 @@ data Chart {
 data Forecast {
   runs: Runs = 100,                // how many seeds to play, from the plan's own
   floor: Floor = 1,                // a run is lost once it has fewer voles than this
+  losses: Bool,                    // also play them without each island and each route
   format: ForecastFormat = :text,  // what to print
 }
 
@@ -134,11 +136,25 @@ fn print_forecast(plan: Plan, options: Forecast) {
     fail Refusal { message: "{runs} runs would pass the largest seed, which is {Int.max_value()}" }
   }
 
+  losses = if options.losses { loss.all(plan) } else { [] }
   whole = forecast.play(plan, runs, floor)
-  io.write_stdout(match options.format {
-    :text => forecast_text.report(plan, floor, whole)
-    :csv => forecast_csv.header + forecast_csv.rows("", whole)
-  })
+  match options.format {
+    :text => {
+      io.write_stdout(forecast_text.report(plan, floor, whole))
+      lasted = losses.map(lost => {
+        (lost.label(plan), forecast.play_without(plan, lost, runs, floor).lasted(plan.seasons))
+      })
+
+      if options.losses { io.write_stdout(forecast_text.losses(lasted)) }
+    }
+    :csv => {
+      io.write_stdout(forecast_csv.header + forecast_csv.rows("", whole))
+      for lost in losses {
+        without = forecast.play_without(plan, lost, runs, floor)
+        io.write_stdout(forecast_csv.rows(lost.label(plan), without))
+      }
+    }
+  }
 }
 
 fn perform(command: Command) {
