@@ -11,7 +11,7 @@ import bytes { Bytes }
 import ./archipelago
 import ./ecology { Ashore, Landing, Migrant, Vole }
 import ./moves
-import ./plan { IslandId, Plan, Season }
+import ./plan { IslandId, Meters, Neighbor, Plan, Season }
 
 pub type Island {
   pub readonly id: IslandId,
@@ -185,7 +185,8 @@ pub fn Island.can_receive(self, sender: Island) -> Bool {
   @incoming.first() == sender.id and sender.season == @season and sender.outgoing.has(@id)
 }
 
-pub fn Island.receive(edit self, plan: Plan, sender: Island) -> Chapter {
+// `meters` is the length of the route between the two.
+pub fn Island.receive(edit self, plan: Plan, sender: Island, meters: Meters) -> Chapter {
   proved require @can_receive(sender)
 
   claim result.event is :landing(from, landing)
@@ -210,8 +211,7 @@ pub fn Island.receive(edit self, plan: Plan, sender: Island) -> Chapter {
   claim @numbered == old @numbered
   claim @residents.size <= max(plan.sites[@id].room, (old @residents).size)
 
-  from = plan.neighbors(@id).first_where(neighbor => neighbor.id == sender.id)
-    else panic("migrants only come from neighbors")
+  from = Neighbor { id: sender.id, meters }
   landing = ecology.land(plan, @id, @season, from, @residents.size, sender.swimming_to(self))
   @residents.extend(landing.settled)
   @incoming.retain(id => id != sender.id)

@@ -45,7 +45,7 @@ fn Archipelago.move(edit self, id: IslandId, dies_halfway: Bool) {
   match @islands[id].next_step(@plan) else return {
     :begin_season => @record(@islands[id].begin_season(@plan))
     :receive(from) => {
-      @record(@islands[id].receive(@plan, @islands[from]))
+      @record(@islands[id].receive(@plan, @islands[from], @plan.distance(id, from)))
       if not dies_halfway { @islands[from].see_off(@islands[id]) }
     }
     :see_off(to) => @islands[id].see_off(@islands[to])

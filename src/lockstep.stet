@@ -1,7 +1,7 @@
 // Plays all the islands in one process, with no file. Each takes the steps that its own process
 // would, so this is just one of the ways in which the processes could be scheduled.
 import ./island { Island }
-import ./plan { Plan }
+import ./plan { Meters, Plan }
 
 pub fn found(plan: Plan) -> List<Island> {
   List.filled_by(plan.sites.size, id => Island.found(plan, id).0)
@@ -15,14 +15,16 @@ pub fn play_season(plan: Plan, edit islands: [Island]) {
   }
 
   for id in 0..islands.size {
-    while islands[id].incoming.first() is some(from) {
-      islands.edit_two(id, from, (receiver, sender) => cross(plan, edit receiver, edit sender))
+    for from in plan.neighbors(id) {
+      islands.edit_two(id, from.id, (receiver, sender) => {
+        cross(plan, edit receiver, edit sender, from.meters)
+      })
     }
   }
 }
 
-fn cross(plan: Plan, edit receiver: Island, edit sender: Island) {
-  if not receiver.can_receive(sender) { panic("every island has begun the season") }
-  _ = receiver.receive(plan, sender)
+fn cross(plan: Plan, edit receiver: Island, edit sender: Island, meters: Meters) {
+  if not receiver.can_receive(sender) { panic("migrants land from the nearest neighbor first") }
+  _ = receiver.receive(plan, sender, meters)
   sender.see_off(receiver)
 }

@@ -64,7 +64,7 @@ fn save_beginning(world: World, id: IslandId) {
 
 fn save_landing(world: World, id: IslandId, from: IslandId) {
   var island = world.load(id).island
-  chapter = island.receive(world.plan, world.load(from).island)
+  chapter = island.receive(world.plan, world.load(from).island, world.plan.distance(id, from))
   world.save(world.load(id), island, chapter)
 }
 

@@ -85,3 +85,8 @@ pub fn Plan.neighbors(self, id: IslandId) -> List<Neighbor> {
   neighbors.sort_by(neighbor => (neighbor.meters, neighbor.id))
   neighbors
 }
+
+pub fn Plan.distance(self, id: IslandId, other: IslandId) -> Meters {
+  @neighbors(id).first_where(neighbor => neighbor.id == other)?.meters
+    else panic("migrants only come from neighbors")
+}

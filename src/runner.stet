@@ -136,7 +136,7 @@ fn receive(world: World, own: Saved, sender: Saved) -> Turn {
   if not own.island.can_receive(sender.island) { fail world.damaged(own.island.id) }
 
   var island = own.island, other = sender.island
-  chapter = island.receive(world.plan, other)
+  chapter = island.receive(world.plan, other, world.plan.distance(island.id, other.id))
   world.save(own, island, chapter)
   other.see_off(island)
   world.save(sender, other, none)

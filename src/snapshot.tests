@@ -22,7 +22,7 @@ fn World.take_a_step(self) -> Bool {
     if step is not :begin_season and island.must_wait_for(other) { continue }
     chapter = match step {
       :begin_season => some(island.begin_season(@plan))
-      :receive(_) => some(island.receive(@plan, other))
+      :receive(_) => some(island.receive(@plan, other, @plan.distance(island.id, other.id)))
       :see_off(_) => {
         island.see_off(other)
         none
