@@ -14,6 +14,12 @@ pub Percentage is Shown {
 }
 
 pub fn Share.percentage(self) -> Percentage {
+  // A rare loss is never shown as a certainty, nor a rare survival as hopeless.
+  claim (result.tenths == 0) == (@part == 0) and (result.tenths == 1000) == (@part == @whole)
+  claim if 0 < @part < @whole {
+    result.tenths == ((2000 * @part + @whole) / (2 * @whole)).clamp(1, 999)
+  }
+
   if @part == 0 { return Percentage { tenths: 0 } }
   if @part == @whole { return Percentage { tenths: 1000 } }
   round(point => point * @whole <= 2000 * @part)
@@ -21,12 +27,18 @@ pub fn Share.percentage(self) -> Percentage {
 
 // The interval's lower end.
 pub fn Share.low(self) -> Percentage {
+  claim result.tenths <= @percentage().tenths
+  claim (result.tenths == 0) == (@part == 0) and result.tenths < 1000
+
   if @part == 0 { return Percentage { tenths: 0 } }
   round(point => point * @whole <= 2000 * @part and @misfit(point) >= 0)
 }
 
 // The interval's upper end.
 pub fn Share.high(self) -> Percentage {
+  claim result.tenths >= @percentage().tenths
+  claim (result.tenths == 1000) == (@part == @whole) and result.tenths > 0
+
   if @part == @whole { return Percentage { tenths: 1000 } }
   round(point => point * @whole <= 2000 * @part or @misfit(point) <= 0)
 }

@@ -22,6 +22,13 @@ pub fn has_seeds_for(plan: Plan, runs: Runs) -> Bool { plan.seed <= Int.max_valu
 pub fn play(plan: Plan, runs: Runs, floor: Floor) -> Forecast {
   require has_seeds_for(plan, runs)
 
+  // Each seed is played once, and its story doesn't depend on the floor or on the other runs.
+  claim result.outcomes.size == runs
+  claim every index, run in result.outcomes {
+    run.seed == plan.seed + index
+      and run.lost_in == story.play(Plan { ..plan, seed: run.seed }).lost_in(floor)
+  }
+
   var outcomes = List<Outcome>(), tallies = List.filled(plan.sites.size, Tally {})
   while outcomes.size < runs {
     seeds = List.filled_by(
@@ -56,11 +63,38 @@ fn outcome(seed: Int, told: Story, floor: Floor) -> Outcome {
 
 // The runs that weren't lost in this season or an earlier one.
 pub fn Forecast.lasted(self, season: Int) -> Share {
+  claim result.whole == @outcomes.size
+  claim result.part == @outcomes.count(run => run.lost_in is not some(lost_in) or lost_in > season)
+
   lost = @outcomes.count(run => run.lost_in is some(lost_in) and lost_in <= season)
   Share { part: @outcomes.size - lost, whole: @outcomes.size }
 }
 
+// With the same plan and seeds, no more runs last to a later season or above a higher floor.
+pub proof fn lasting_never_rises(
+  plan: Plan,
+  runs: Runs,
+  floors: (Floor, Floor),
+  seasons: (Int, Int),
+) {
+  require has_seeds_for(plan, runs) and floors.0 <= floors.1 and seasons.0 <= seasons.1
+
+  claim if play(plan, runs, floors.0) returns lower {
+    if play(plan, runs, floors.1) returns higher {
+      higher.lasted(seasons.1).part <= lower.lasted(seasons.0).part
+    }
+  }
+}
+
 // Returns the season and the seed of the run that was lost first. A tie goes to the lower seed.
 pub fn Forecast.lost_soonest(self) -> (Int, Int)? {
+  claim if result is some((season, seed)) {
+    @outcomes.any(run => run.seed == seed and run.lost_in == season) and every run in @outcomes {
+      if run.lost_in is some(other) { season < other or (season == other and seed <= run.seed) }
+    }
+  } else {
+    every run in @outcomes { run.lost_in is none }
+  }
+
   @outcomes.filter_map(run => run.lost_in.map(season => (season, run.seed))).min()
 }

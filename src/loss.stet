@@ -27,6 +27,19 @@ pub fn Loss.strike_from(self, plan: Plan) -> Plan? {
 
 // The later islands move up, and so get other dice, just as they would in a world with this plan.
 fn without_island(plan: Plan, lost: IslandId) -> Plan? {
+  claim (result is none) == (plan.sites.size == 1)
+
+  // No route is left joining other islands than it did.
+  claim if result is some(rest) {
+    every route in rest.routes {
+      plan.routes.any(was => {
+        was.meters == route.meters
+          and plan.sites[was.from] == rest.sites[route.from]
+          and plan.sites[was.to] == rest.sites[route.to]
+      })
+    }
+  }
+
   if plan.sites.size == 1 { return none }
 
   routes = plan.routes

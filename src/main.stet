@@ -131,6 +131,8 @@ fn chart(world: World, format: Format) {
 }
 
 fn print_forecast(plan: Plan, options: Forecast) {
+  claim never uses files
+
   (runs, floor) = (options.runs, options.floor)
   if not forecast.has_seeds_for(plan, runs) {
     fail Refusal { message: "{runs} runs would pass the largest seed, which is {Int.max_value()}" }

@@ -48,7 +48,20 @@ pub fn play(plan: Plan) -> Story {
 
 fn count_voles(islands: [Island]) -> Int { islands.sum(island => island.residents.size) }
 
-pub fn Story.lost_in(self, floor: Int) -> Int? { @voles.find_where(voles => voles < floor) }
+pub fn Story.lost_in(self, floor: Int) -> Int? {
+  claim if result is some(season) {
+    0 <= season < @voles.size and @voles[season] < floor and @lasts(season - 1, floor)
+  } else {
+    every voles in @voles { voles >= floor }
+  }
+
+  @voles.find_where(voles => voles < floor)
+}
+
+// Whether no season up to this one ended with fewer voles than the floor.
+pub spec fn Story.lasts(self, season: Int, floor: Int) -> Bool {
+  every at, voles in @voles { at > season or voles >= floor }
+}
 
 // Keeps an island's tally as the seasons go by. A Timeline of each would take gigabytes in the
 // largest plans.
