@@ -1,0 +1,73 @@
+#!/bin/sh
+# Replays a forecast's runs as real worlds, and runs the largest forecasts.
+set -eu
+
+cat > plan <<END
+seed 7
+seasons 40
+island Hamar 160 90
+island Linga 50 20
+island Holm 36 12
+island Stack 30 0
+route Hamar Linga 300
+route Hamar Holm 300
+route Linga Holm 350
+route Stack Holm 250
+END
+
+"$PROGRAM" forecast plan --runs 3 --floor 100 --losses --format csv > runs
+test "$(ls | tr '\n' ' ')" = "plan runs "
+STET_CORES=1 "$PROGRAM" forecast plan --runs 3 --floor 100 --losses --format csv | cmp - runs
+
+# Takes what the run is without, its seed, and a pattern for the lines to strike out.
+replay() {
+  grep -v "$3" plan | sed "s/^seed .*/seed $2/" > one
+  rm -f world
+  "$PROGRAM" new one world
+  processes=""
+  for island in $(awk '$1 == "island" { print $2 }' one); do
+    timeout 120 "$PROGRAM" run world "$island" > /dev/null 2>&1 &
+    processes="$processes $!"
+  done
+  for process in $processes; do wait "$process"; done
+
+  ending=$("$PROGRAM" chart world --format csv | awk -F, '
+    NR > 1 { voles[$2] += $3; occupied[$2] += ($3 > 0) }
+    END {
+      for (season = 40; season >= 0; season--) if (voles[season] < 100) lost = season
+      print lost "," voles[40] "," occupied[40]
+    }')
+  grep -qx "$1,$2,$ending" runs
+}
+
+replay "" 8 '^#'
+replay "island Linga" 9 Linga
+replay "route Hamar Holm" 7 'route Hamar Holm'
+
+# Each of these takes a few seconds at most.
+forecast() { timeout 60 "$PROGRAM" forecast plan "$@" > out; }
+
+sed -i 's/^seasons .*/seasons 160/' plan
+forecast --runs 1000
+grep -q '^Seeds: 7 to 1006$' out
+
+printf 'seed 1\nseasons 8\nisland A 10 4\nisland B 10 0\nroute A B 100\n' > plan
+forecast --runs 100000 --losses --format csv
+test "$(wc -l < out)" -eq 400001
+
+printf 'seed 1\nseasons 100000\nstorms 0\nisland A 300 150\n' > plan
+forecast --runs 2
+grep -q '^Lasted to season 100000: 2 of 2' out
+
+printf 'seed 1\nseasons 8\nisland A 100000 100000\nisland B 100000 0\nroute A B 1\n' > plan
+forecast --runs 4
+grep -q '^B  *100.0%  *0  *4  *4$' out
+
+# The most islands, and each a neighbor of the first hundred.
+awk 'BEGIN {
+  print "seed 1\nseasons 1"
+  for (i = 0; i < 1000; i++) print "island I" i, 20, 10
+  for (i = 0; i < 1000; i++) for (j = 0; j < i && j < 100; j++) print "route I" j, "I" i, 100
+}' > plan
+forecast --runs 2
+test "$(grep -c '^I[0-9]' out)" -eq 1000
