@@ -31,9 +31,10 @@ second, its neighbors print a line such as `Holm: waiting for Skerry, which isn'
 | `life WORLD VOLE` | Tells one vole's birth, travels and death |
 | `check WORLD` | Follows every vole from its birth, and fails if one is lost or doubled |
 | `chart WORLD` | Charts extinctions and recolonizations. `--format` is `text`, `svg` or `csv` |
+| `forecast PLAN` | Plays the plan with many seeds, and gives the chance that the vole lasts |
 
-The last five only read, and work while islands are running, paused or dead. A failure exits with 1,
-and a wrong command line with 2.
+The five from `status` to `chart` only read, and work while islands are running, paused or dead. A
+failure exits with 1, and a wrong command line with 2.
 
 ## The plan
 
@@ -55,6 +56,51 @@ A season has deaths, births, departures and arrivals, in that order. No vole out
 A litter has 2 to 5 pups, needs a male on the island, and never comes in winter. A neighbor that's
 twice as far is chosen half as often. Migrants land from the nearest neighbor first, and each one's
 chance of settling is the share of the island that's still free. The others die.
+
+## Forecasts
+
+One seed is one anecdote. A forecast plays the plan once for each of many seeds, the plan's own and
+those that follow it. It needs no world, writes no file, and uses every core. This takes a few seconds:
+
+    out/islands forecast examples/chain.txt --runs 1000 --floor 50 --losses
+
+| Option | Meaning | Default |
+|-|-|-|
+| `--runs N` | How many seeds to play, up to 100,000 | 100 |
+| `--floor N` | A run is lost in the first season, from season 0, that ends with fewer voles than this on all the islands together. It stays lost even if they recover | 1 |
+| `--losses` | Also plays the seeds without each island and each route, one at a time. Each is the plan with that line struck out, and an island takes its routes with it | |
+| `--format` | `text`, or `csv` for a row for each run: what it's without, its seed, the season it was lost in, and the voles and occupied islands at the last season | `text` |
+
+LOW and HIGH are a chance's 95% Wilson score interval. The table of islands covers every season of
+every run, lost or not:
+
+| Column | Meaning |
+|-|-|
+| OCCUPIED | The share of seasons, from season 1, that ended with a vole there |
+| DIED OUT | Extinctions, as in the chart |
+| COLONIZED | Colonizations and recolonizations, as in the chart. A lone arrival counts |
+| BRED | Those after which a pup was born there, up to and including the season in which it next died out |
+
+To replay a run as a world, put its seed in a copy of the plan:
+
+    sed 's/^seed .*/seed 18/' examples/chain.txt > replay.txt
+    out/islands new replay.txt replay.world
+    for island in Hamar Linga Holm Skerry Stack Farray; do
+      out/islands run replay.world $island &
+    done
+    wait
+    out/islands chart replay.world
+
+For a run with a loss, also delete that line from the copy, and an island's routes with it. Leave the
+other lines in their order, since an island's dice go by its place in the plan.
+
+## Limits
+
+- A `new` that's killed leaves a file that every command refuses. Remove it by hand.
+- Each crossing reloads and rewrites all of both islands' voles. So in a world, an island with room
+  for 100,000 and 100 neighbors takes about six seconds a season.
+- A world file has room for the worst case. So on ext4, `new` refuses 100 islands that are all
+  neighbors, with room for 10,000 and 10,000 seasons, though they'd use far less.
 
 ## How it works
 
@@ -103,8 +149,23 @@ For single steps:
 - Each island, season and landing has its own stream number for its dice. That each step uses its
   own is only tested.
 
+For a forecast:
+
+- With the same plan and seeds, the number of runs that lasted never rises with a later season or a
+  higher floor.
+- Each seed is played once. Its run is lost in the first season whose count of voles is below the
+  floor, and the run lost soonest is the earliest, with the lowest seed. Counting the voles, and
+  putting these numbers in the right places in the text and the CSV, are only tested.
+- A chance is rounded with halves up, lies within its interval, and only shows as 0.0% for none and
+  100.0% for all. That the interval is Wilson's is only tested.
+- Once it has read the plan, it opens no file.
+
 The rest is only tested:
 
+- That a forecast's run, with or without a loss, tells the story that the islands' processes do. It
+  takes their own steps, in one fixed order (src/lockstep.stet). Tests compare it with the plain model
+  and with simulated and real processes, a loss with the plan's text less those lines, and the table
+  of islands with the chart's extinctions and colonizations.
 - That whole runs end, and that a seed tells the same story every time. Tests compare runs with a
   plain model in one process, which shares no logic with the program. They try random schedules, a
   simulated kill, power cut or failed write at each file operation, and real processes under SIGKILL
