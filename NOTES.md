@@ -1,14 +1,15 @@
 # Notes
 
 ## Open questions
-- A forecast's loss of an island is the plan with that line struck out. That moves the later islands
-  up the plan, and an island's dice go by its place in it. So even the loss of an empty island with no
-  routes changes each seed's story, and a loss can seem to help. Should the others keep their dice?
-  Here they don't, so that a loss can be replayed as a world. Compare intervals, and not single seeds.
+- A release "puts that many voles" on an island, but rule 6 says that no island is ever over its room.
+  What should become of those that don't fit? Here the rule wins: only as many are put out as there's
+  room for after the departures. The rest stay in captivity, so they get no number, and count as
+  neither born nor dead. Nothing warns of it, even if the line asks for more than the whole room.
 
 ## Rules that must always hold
 1. Every living vole is in exactly one place, even if a process dies halfway through a crossing.
 2. No vole appears or vanishes without a record of its birth or its death, and no two share a number.
+   A release counts as a birth.
 3. Islands never deadlock, and a crossing holds up no crossing between two other islands.
 4. An island that must wait for a missing neighbor says which one.
 5. The same seed tells the same story, however the processes are scheduled, paused or killed.
@@ -17,6 +18,9 @@
    processes tell for that plan and seed.
 8. With the same plan and seeds, the number of runs that lasted never rises with a later season or a
    higher floor.
+9. A plan with no release tells the same story as it did before there were releases, and a world that
+   was made then still opens and runs on.
+10. A release changes nothing in any earlier season.
 
 ## Other rules
 - A migrant that finds no room dies, and is recorded as turned away. It doesn't swim home.
@@ -34,6 +38,11 @@
   and say that it's a reader.
 - A second process for an island that's running tries for a second, and then exits with 1.
 - A chart shows only the seasons that an island has finished. Its verdict stops at the slowest island.
+- If no vole is left by then, the verdict gives the season since which there has been none, even if a
+  release is still to come.
+- An island that loses its last vole and has a release in the same season hasn't died out.
+- A `release` line may come above the `seasons` line. If it's then past the last season, it's the
+  release's line that's refused, once the other lines have been read.
 - An island that began empty is "colonized" the first time, and not "recolonized".
 - In the CSV, season 0 counts the founders as born. Migrants that drown or are turned away count
   for the island that they were swimming to.
@@ -42,6 +51,8 @@
 - An island stops at its next turn if its file has been removed, cut short, or overwritten by a world
   with another plan. Renaming the file does no harm.
 - `new` fails if the worst case for the plan is larger than the file system allows a file to be.
+- A build from before releases refuses a world that's made now. It can't read the history of an older
+  world either, once this build has run it on.
 - The world file needs a local file system. Locks and caches on a network's aren't supported.
 - A forecast whose seeds would pass 9,223,372,036,854,775,807 exits with 1, and prints nothing.
 - A forecast gives the chance of lasting to each quarter of the seasons, rounded up, without repeats.
