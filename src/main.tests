@@ -11,6 +11,7 @@ import ./locks
 import ./lockstep
 import ./model
 import ./plan { IslandId }
+import ./samples
 
 const plan_source = """
   seed 3
@@ -742,6 +743,18 @@ test "a file with this signature always has the same layout, and a seed the same
     expect run_command("check w").stdout.starts_with("8618 born - 7821 dead = 797 alive")
     expect digest(run_command("voles w").stdout)
       == "4c7a4acaf351648c032a33b4495963a3111c15e740b5ef53068d61a360c761cc"
+    expect_model_ending()
+  })
+}
+
+test "a world from before there were releases still opens, and runs on to the same ending"
+    with scenarios {
+  scenarios.run(main, autostart: false, files: [("w", samples.first_format_world())], () => {
+    for command in readers { expect run_command(command).exit_code == 0 }
+    expect run_command("voles w").stdout.contains("swimming from A to B")
+    run_to_end(["A", "B"])
+    expect main_host().run_function(() => World.open_to_read("w").plan)
+      == plan_text.parse(short_plan)
     expect_model_ending()
   })
 }
