@@ -9,7 +9,12 @@ pub data Vole { birthplace: IslandId, serial: Size, born: Season, is_female: Boo
 pub data Migrant { vole: Vole, to: IslandId }
 
 // What happened on an island in one season, before any migrants arrived.
-pub data Ashore { died: List<Vole> = [], born: List<Vole> = [], left: List<Migrant> = [] }
+pub data Ashore {
+  died: List<Vole> = [],
+  born: List<Vole> = [],  // pups, or in season 0 the founders
+  left: List<Migrant> = [],
+  released: List<Vole> = [],
+}
 
 // What became of the migrants from one neighbor. Those that didn't settle are dead.
 pub data Landing {

@@ -44,6 +44,9 @@ test "new refuses a bad plan, and never replaces a file" with scenarios {
     write_file("bad", "seed 1\nisland A")
     expect run_command("new bad x")
       == refusal("line 2 of the plan: expected `island NAME ROOM VOLES`")
+    write_file("bad", "seed 1\nseasons 4\nisland Holm 10 3\nrelease Holm 5 2\n")
+    expect run_command("new bad x")
+      == refusal("line 4 of the plan: the season has to be a whole number from 1 to 4")
     expect read_file("x") is none
     expect run_command("new plan").exit_code == 2
   })
@@ -732,8 +735,8 @@ test "a file with this signature always has the same layout, and a seed the same
     with scenarios {
   with_world(pinned_plan, () => {
     fresh = read_file_bytes("w") else panic("the world has been made")
-    expect fresh.starts_with("islands 1\n") and fresh.size == 5_020_676
-    expect digest(fresh) == "12aee86b3f536d756b042ce2c6bd0a6ba8de9ebbacbf73195d20337e9d4218ec"
+    expect fresh.starts_with("islands 2\n") and fresh.size == 5_020_676
+    expect digest(fresh) == "88ad738866317f4f4b0df265c12da5f24a3265961bf35bbd6ddd7b939d1c8dce"
 
     run_to_end(["A", "B", "C"])
     expect run_command("chart w --format csv").stdout

@@ -7,11 +7,14 @@ pub type IslandId = Int where 0 <= it < max_islands  // An island's position in 
 pub type Room = Int where 1 <= it <= 100_000
 pub type Season = Int where 0 <= it <= 100_000  // Season 0 is when the founders are released.
 
+pub type Batch = Int where 1 <= it <= 100_000  // How many voles a release asks for.
 pub type Meters = Int where 1 <= it <= 40_000_000
 pub type Percent = Int where 0 <= it <= 100
 pub type Name = Text where is_name(it)
 
-pub data Site { name: Name, room: Room, founders: Size } where founders <= room
+pub data Site { name: Name, room: Room, founders: Size, releases: Map<Season, Batch> = Map() }
+  where founders <= room
+
 pub data Route { from: IslandId, to: IslandId, meters: Meters } where from != to
 pub data Neighbor { id: IslandId, meters: Meters }
 

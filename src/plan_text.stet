@@ -22,6 +22,7 @@ type Draft {
   routes: List<Route> = [],
   settings: Set<Text> = Set(),
   joined: Set<(Int, Int)> = Set(),
+  unchecked: List<(Int, Int)> = [],  // the line and the season of each release above `seasons`
 }
   claim every low: IslandId, high: IslandId {
     low > high or @routes.count(route => route.joins(low, high)) <= Int(@joined.has((low, high)))
@@ -32,7 +33,7 @@ pub fn parse(text: Str) -> Plan {
 
   var draft = Draft {}
   for index, line in text.trim_prefix("\u{feff}").lines() {
-    draft.add_line(line.cut('#').0.words().list()) catch e {
+    draft.add_line(index + 1, line.cut('#').0.words().list()) catch e {
       fail Mistake { line: index + 1, message: e.message }
     }
   }
@@ -40,19 +41,25 @@ pub fn parse(text: Str) -> Plan {
   seed = draft.seed else fail missing("seed")
   seasons = draft.seasons else fail missing("seasons")
   if draft.sites.is_empty() { fail missing("island") }
+  if draft.unchecked.first_where(((_, season)) => season > seasons) is some((line, _)) {
+    fail Mistake { line, message: out_of_range("the season", 1, seasons).message }
+  }
+
   Plan { seed, seasons, biology: draft.biology, sites: draft.sites, routes: draft.routes }
 }
 
 fn missing(word: Str) -> Mistake { Mistake { line: none, message: "there's no `{word}` line" } }
 fn bad(message: Str) -> BadLine { BadLine { message } }
 
-fn Draft.add_line(edit self, words: [Str]) {
+fn Draft.add_line(edit self, line: Int, words: [Str]) {
   match words {
     [] => {}
     ["island", name, room, founders] => @add_island(name, room, founders)
     ["island", ..] => fail bad("expected `island NAME ROOM VOLES`")
     ["route", from, to, meters] => @add_route(from, to, meters)
     ["route", ..] => fail bad("expected `route NAME NAME METERS`")
+    ["release", name, season, voles] => @add_release(line, name, season, voles)
+    ["release", ..] => fail bad("expected `release NAME SEASON VOLES`")
     [name, value] => @set(name, value)
     else => fail bad("expected an island, a route, or a setting and its value")
   }
@@ -94,6 +101,15 @@ fn Draft.add_route(edit self, from_name: Str, to_name: Str, meters: Str) {
   @routes.push(Route { from, to, meters: distance("the distance", meters) })
 }
 
+fn Draft.add_release(edit self, line: Int, name: Str, season_text: Str, voles: Str) {
+  id = @find(name)
+  season = number("the season", season_text, 1, @seasons else 100_000)
+  if @seasons is none { @unchecked.push((line, season)) }
+  edit releases = @sites[id].releases
+  if releases.has(season) { fail bad("{name} already has a release in season {season}") }
+  releases[season] = number("the number of voles", voles, 1, 100_000)
+}
+
 fn Draft.find(self, name: Str) -> IslandId {
   @sites.find_where(site => site.name == name)
     else fail bad("no island above this line is called {name}")
@@ -105,5 +121,9 @@ fn number(what: Str, text: Str, low: Int, high: Int) -> Int {
   claim if succeeds { low <= result <= high }
 
   if text.to_int() is some(value) and low <= value <= high { return value }
-  fail bad("{what} has to be a whole number from {low} to {high}")
+  fail out_of_range(what, low, high)
+}
+
+fn out_of_range(what: Str, low: Int, high: Int) -> BadLine {
+  bad("{what} has to be a whole number from {low} to {high}")
 }

@@ -49,6 +49,36 @@ test "two islands have one route at most" {
   expect parse("{start}route A B 5\nroute B A 6") fails Mistake { line: some(6), .. }
 }
 
+test "releases come in any order, up to their limits, and may be above the seasons" {
+  releases = "release A 4 100000\nrelease B 4 2\nrelease A 1 1"
+  parsed = parse(each(start + releases, "{start.replace("seasons 4", "")}{releases}\nseasons 4"))
+  expect parsed.sites[0].releases == Map.of_pairs([(1, 1), (4, 100_000)])
+  expect parsed.sites[1].releases == Map.of_pairs([(4, 2)])
+}
+
+table BadRelease | text: Str    | message: Str {
+  short          | "A 1"        | "expected `release NAME SEASON VOLES`"
+  long           | "A 1 2 3"    | "expected `release NAME SEASON VOLES`"
+  nowhere        | "C 1 2"      | "no island above this line is called C"
+  too_soon       | "A 0 2"      | "the season has to be a whole number from 1 to 4"
+  too_late       | "A 5 2"      | "the season has to be a whole number from 1 to 4"
+  no_voles       | "A 1 0"      | "the number of voles has to be a whole number from 1 to 100000"
+  too_many       | "A 1 100001" | "the number of voles has to be a whole number from 1 to 100000"
+  twice          | "A 02 1"     | "A already has a release in season 2"
+}
+
+test "a bad release is reported with its line" {
+  release = each(BadRelease.all)
+  expect parse("{start}release A 2 1\nrelease {release.text}\nisland C 5 0") fails e
+    and e == Mistake { line: 6, message: release.message }
+}
+
+test "so is one that only turns out to be too late when the seasons are set" {
+  expect parse(
+    "seed 1\nisland A 9 0\nrelease A 4 1\nrelease A 5 1\nrelease A 6 1\nseasons 4"
+  ) fails e and e == Mistake { line: 4, message: BadRelease.too_late.message }
+}
+
 test "the seed, the seasons and an island are required" {
   expect parse("") fails e and e == missing("seed")
   expect parse("seed 1") fails e and e == missing("seasons")
@@ -63,6 +93,11 @@ test "the limit on islands is exact" {
 }
 
 test "no text makes the parser panic" (name: Text, value: Text) {
-  line = each("{name} {value}", "island {name} 5 {value}", "route A {name} {value}")
+  line = each(
+    "{name} {value}",
+    "island {name} 5 {value}",
+    "route A {name} {value}",
+    "release A {name} {value}",
+  )
   _ = parse(start + line) catch _ { return }
 }

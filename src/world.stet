@@ -8,7 +8,10 @@ import ./layout { Region }
 import ./moves
 import ./plan { IslandId, Plan }
 
-const signature = "islands 1\n"
+const signature = "islands 2\n"
+
+// A world from before there were releases reads as one that has none.
+const first_signature = "islands 1\n"
 
 pub type World {
   pub readonly file: io.File,
@@ -81,7 +84,8 @@ fn World.fill(self, header: [u8]) {
 }
 
 pub fn World.of(take file: io.File) -> World {
-  if file.read_exact(0, signature.size) != signature.bytes { fail Unreadable.not_a_world }
+  found = file.read_exact(0, signature.size)
+  if found != signature.bytes and found != first_signature.bytes { fail Unreadable.not_a_world }
   plan_stamp = frame.stamp(file, signature.size) else fail Unreadable.not_a_world
   payload = frame.read(file, signature.size, file.size()) else fail Unreadable.not_a_world
   plan = bytes.try_decode<Plan>(payload) else fail Unreadable.not_a_world
