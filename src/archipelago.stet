@@ -74,7 +74,7 @@ pub spec fn Move.applied_to(self, islands: [Island]) -> [Island] {
 }
 
 pub spec fn Move.born(self) -> [Vole] {
-  if @chapter is some(chapter) and chapter.event is :ashore(ashore) { ashore.born } else { [] }
+  if @chapter is some(chapter) and chapter.event is :ashore(ashore) { ashore.newborn() } else { [] }
 }
 
 pub spec fn Move.dead(self) -> [Vole] {
@@ -167,7 +167,7 @@ proof fn changes_elsewhere(plan: Plan, islands: [Island], move: Move, at: Int, v
   }
 }
 
-// The island that moves gains its pups and the migrants that it lands, and loses only the dead.
+// The island that moves gains its newborn and the migrants that it lands, and loses only the dead.
 proof fn changes_at_mover(plan: Plan, islands: [Island], move: Move, vole: Vole) {
   require are_sound(plan, islands), move.is_allowed(plan, islands)
 

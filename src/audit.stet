@@ -17,7 +17,7 @@ pub fn Audit.add(edit self, id: IslandId, chapter: Chapter) {
   match chapter.event {
     :ashore(ashore) => {
       for vole in ashore.died { @bury(vole, :on(id)) }
-      for vole in ashore.born {
+      for vole in ashore.newborn() {
         @numbered[id] += 1
         if vole.birthplace != id or vole.serial != @numbered[id] {
           fail @about(vole, "is numbered out of turn")

@@ -16,6 +16,9 @@ pub data Ashore {
   released: List<Vole> = [],
 }
 
+// The voles that took the island's next numbers, in that order.
+pub fn Ashore.newborn(self) -> List<Vole> { @born + @released }
+
 // What became of the migrants from one neighbor. Those that didn't settle are dead.
 pub data Landing {
   settled: List<Vole> = [],
@@ -61,13 +64,18 @@ pub proof fn dice_are_never_shared(first: Occasion, second: Occasion) {
 fn happens(edit rng: random.Rng, times: Int, out_of: Int) -> Bool { rng.below(out_of) < times }
 
 pub fn founders(plan: Plan, id: IslandId) -> List<Vole> {
-  List.filled_by(plan.sites[id].founders, index => {
-    Vole { birthplace: id, serial: index + 1, born: 0, is_female: index % 2 == 0 }
+  captive_bred(id, 0, 0, plan.sites[id].founders)
+}
+
+// Returns newborn voles, female and male by turns, with the serials that come after `numbered`.
+fn captive_bred(id: IslandId, season: Season, numbered: Size, count: Size) -> List<Vole> {
+  List.filled_by(count, index => {
+    Vole { birthplace: id, serial: numbered + index + 1, born: season, is_female: index % 2 == 0 }
   })
 }
 
-// Plays one season on an island: deaths, then births, then departures. `numbered` is how many voles
-// have been born there so far.
+// Plays one season on an island: deaths, then births, then departures, then any release. `numbered`
+// is how many voles have been born or released there so far.
 pub fn live(
   plan: Plan,
   id: IslandId,
@@ -75,16 +83,16 @@ pub fn live(
   numbered: Size,
   edit residents: List<Vole>,
 ) -> Ashore {
-  // Each vole that was here or is born stays, dies or leaves, and only one of those.
+  // Each vole that was here or is new stays, dies or leaves, and only one of those.
   claim every vole: Vole {
-    (old residents).count_of(vole) + result.born.count_of(vole)
+    (old residents).count_of(vole) + result.newborn().count_of(vole)
       == residents.count_of(vole)
         + result.died.count_of(vole)
         + result.left.count(migrant => migrant.vole == vole)
   }
 
-  claim every index, pup in result.born {
-    pup.birthplace == id and pup.serial == numbered + index + 1
+  claim every index, vole in result.newborn() {
+    vole.birthplace == id and vole.serial == numbered + index + 1
   }
 
   claim every migrant in result.left {
@@ -92,7 +100,10 @@ pub fn live(
   }
 
   // With the room limit, these are the worst case that layout.stet allows for.
-  claim residents.size + result.left.size <= max(plan.sites[id].room, (old residents).size)
+  claim residents.size <= max(plan.sites[id].room, (old residents).size)
+  claim residents.size - result.released.size + result.left.size
+    <= max(plan.sites[id].room, (old residents).size)
+  claim result.released.size <= residents.size
   claim result.died.size <= (old residents).size and result.born.size <= plan.sites[id].room
 
   // No vole outlives eight seasons.
@@ -116,7 +127,15 @@ pub fn live(
 
   residents.extend(born)
   left = leave(edit rng, plan.biology, room, plan.neighbors(id), edit residents)
-  Ashore { died, born, left }
+
+  // An island is never over its room, so the voles that wouldn't fit stay in captivity.
+  var released = List<Vole>()
+  if plan.sites[id].releases.get(season) is some(batch) and residents.size < room {
+    released = captive_bred(id, season, numbered + born.size, min(batch, room - residents.size))
+    residents.extend(released)
+  }
+
+  Ashore { died, born, left, released }
 }
 
 // Removes the voles that don't survive the season, and returns them.

@@ -103,3 +103,26 @@ test "the same migrants fare differently on another island, in another season or
   expect land(plan, id, season, Neighbor { id: from, meters: 400 }, 0, migrants)
     != land(plan, 1, 1, Neighbor { id: 0, meters: 400 }, 0, migrants)
 }
+
+test "a release comes after the pups, begins with a female, and neither dies nor leaves that season" {
+  season = each(1, 4)
+  plain = first_season(plan_with(101, "wanderlust 100"), season)
+  released = List.filled_by(3, index => {
+    Vole {
+      birthplace: 0,
+      serial: 102 + plain.born.size + index,
+      born: season,
+      is_female: index != 1,
+    }
+  })
+
+  expect first_season(plan_with(101, "wanderlust 100\nrelease Home {season} 3"), season)
+    == Ashore { ..plain, released }
+}
+
+test "a release only takes the room that's free once the migrants have left" {
+  (voles, wanderlust, released) =
+    each((0, 0, 10_000), (9997, 0, 3), (10_000, 0, 0), (10_000, 100, 10_000))
+  settings = "survival 100\nfertility 0\nwanderlust {wanderlust}\nrelease Home 1 100000"
+  expect first_season(plan_with(voles, settings)).released.size == released
+}

@@ -1,6 +1,7 @@
 // An island's state, and the steps that move it through a season. A season goes like this:
 //
-// 1. `begin_season` plays the deaths and births, and puts the voles that leave in `at_sea`.
+// 1. `begin_season` plays the deaths and births, puts the voles that leave in `at_sea`, and makes
+//    any release.
 // 2. `receive` lands the migrants from each neighbor in turn, nearest first.
 // 3. `see_off` forgets the island's own migrants, as each neighbor lands them.
 //
@@ -16,7 +17,7 @@ import ./plan { IslandId, Meters, Neighbor, Plan, Season }
 pub type Island {
   pub readonly id: IslandId,
   pub readonly season: Season,  // the latest one that has begun
-  pub readonly numbered: Size,  // how many voles have been born here, founders included
+  pub readonly numbered: Size,  // how many voles have been born or released here
   pub readonly residents: List<Vole>,
   pub readonly at_sea: List<Migrant> = [],
   pub readonly incoming: List<IslandId> = [],  // neighbors whose migrants have yet to be landed
@@ -148,7 +149,7 @@ pub fn Island.begin_season(edit self, plan: Plan) -> Chapter {
   claim result.event is :ashore(ashore) and every vole: Vole {
     (old @residents).count_of(vole)
         + (old @at_sea).count(migrant => migrant.vole == vole)
-        + ashore.born.count_of(vole)
+        + ashore.newborn().count_of(vole)
       == @residents.count_of(vole)
         + @at_sea.count(migrant => migrant.vole == vole)
         + ashore.died.count_of(vole)
@@ -163,16 +164,16 @@ pub fn Island.begin_season(edit self, plan: Plan) -> Chapter {
 
   // No serial is ever used again.
   claim result.event is :ashore(ashore)
-    and @numbered == old @numbered + ashore.born.size
-    and every index, pup in ashore.born {
-      pup.birthplace == @id and pup.serial == old @numbered + index + 1
+    and @numbered == old @numbered + ashore.newborn().size
+    and every index, vole in ashore.newborn() {
+      vole.birthplace == @id and vole.serial == old @numbered + index + 1
     }
 
   claim @residents.size <= max(plan.sites[@id].room, (old @residents).size)
 
   @season += 1
   ashore = ecology.live(plan, @id, @season, @numbered, edit @residents)
-  @numbered += ashore.born.size
+  @numbered += ashore.born.size + ashore.released.size
   @at_sea = ashore.left
   @incoming = plan.neighbors(@id).map(neighbor => neighbor.id)
   @outgoing = @incoming

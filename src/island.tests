@@ -18,7 +18,7 @@ fn Archipelago.new(plan: Plan) -> Archipelago {
 
 fn Archipelago.record(edit self, chapter: Chapter) {
   (born, dead) = match chapter.event {
-    :ashore(ashore) => (copy ashore.born, copy ashore.died)
+    :ashore(ashore) => (ashore.born + ashore.released, copy ashore.died)
     :landing(_, landing) => (List<Vole>(), landing.drowned + landing.turned_away)
   }
 
@@ -78,12 +78,14 @@ fn run_in_any_order(edit rng: random.Rng, plan: Plan) {
 
 test "in any order, with crashes, each vole is in one place and the story is the same" (seed: Int) {
   var rng = random.new(seed)
-  plan = model.random_plan(edit rng)
+  plain = model.random_plan(edit rng)
+  plan = each(plain, model.with_releases(edit rng, plain))
   run_in_any_order(edit rng, plan)
 }
 
 test "so it is for any seed and any biology" (seed: Int, biology: Biology) {
   var rng = random.new(seed)
-  plan = model.random_plan(edit rng)
+  plain = model.random_plan(edit rng)
+  plan = each(plain, model.with_releases(edit rng, plain))
   run_in_any_order(edit rng, Plan { ..plan, seed, biology })
 }

@@ -40,7 +40,8 @@ pub fn regions(plan: Plan, header_size: Size) -> List<Region> {
   for id in 0..plan.sites.size {
     slot_size = largest_state(plan, id).round_up(block_size)
     journal_start = start + 2 * slot_size
-    name_tags = journal_start + (plan.seasons + 1) * largest_season(plan, id)
+    name_tags =
+      journal_start + (plan.seasons + 1) * largest_season(plan, id) + largest_releases(plan, id)
     presence = name_tags + plan.sites.size
     all.push(Region { start, slot_size, journal_start, name_tags, presence })
     start = (presence + 1).round_up(block_size)
@@ -63,4 +64,10 @@ fn largest_state(plan: Plan, id: IslandId) -> Int {
 fn largest_season(plan: Plan, id: IslandId) -> Int {
   arrivals = plan.neighbors(id).sum(from => overhead + plan.sites[from.id].room * vole_size)
   overhead + 3 * plan.sites[id].room * vole_size + arrivals
+}
+
+// After all that, a release can fill the island again.
+fn largest_releases(plan: Plan, id: IslandId) -> Int {
+  site = plan.sites[id]
+  site.releases.values().sum(batch => min(batch, site.room) * vole_size)
 }

@@ -28,6 +28,10 @@ pub fn events(plan: Plan, number: Number, id: IslandId, chapter: Chapter) -> Lis
         )
       }
 
+      if ashore.released.first_where(vole => number.is_of(vole)) is some(vole) {
+        found.push("released on {here}, {reports.sex(vole)}")
+      }
+
       if ashore.died.any(vole => number.is_of(vole)) { found.push("died on {here}") }
       if ashore.left.first_where(migrant => number.is_of(migrant.vole)) is some(migrant) {
         found.push("left {here} for {plan.name(migrant.to)}")

@@ -7,12 +7,29 @@ test "islands in lockstep end each season with the model's voles, and none at se
   biology: Biology,
 ) {
   var rng = random.new(seed)
-  restless = model.random_plan(edit rng)
+  plain = model.random_plan(edit rng)
+  restless = each(plain, model.with_releases(edit rng, plain))
   plan = each(restless, Plan { ..restless, seed, biology })
   var islands = found(plan)
   for season, outcomes in model.story(plan) {
     if season > 0 { play_season(plan, edit islands) }
     expect islands.map(island => island.residents) == outcomes.map(outcome => outcome.residents)
     expect islands.all(island => island.at_sea == [])
+  }
+}
+
+test "a release changes nothing in any earlier season" (seed: Int, batch: plan.Batch) {
+  var rng = random.new(seed)
+  plain = model.random_plan(edit rng)
+  before = each(plain, model.with_releases(edit rng, plain))
+  (id, season) = (rng.below(before.sites.size), rng.between(1, before.seasons))
+  var after = copy before
+  after.sites[id].releases[season] = batch
+  var without = found(before), islands = found(after)
+  expect islands == without
+  for _ in 1..season {
+    play_season(before, edit without)
+    play_season(after, edit islands)
+    expect islands == without
   }
 }

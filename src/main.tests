@@ -452,19 +452,21 @@ fn expect_model_ending_or_refusal() {
   })
 }
 
+fn expect_to_outlast_faults() {
+  processes = simulate(run_short_plan)
+  if processes.any(process => process.stderr().contains("The disk may have lost")) {
+    return expect_model_ending_or_refusal()
+  }
+
+  expect_every_vole_in_one_place()
+  run_to_end(["A", "B"])
+  power_loss()
+  expect_model_ending()
+}
+
 test "a kill, a power cut or a failed write at any point loses no vole and changes no story"
     with scenarios {
-  with_world(short_plan, () => {
-    processes = simulate(run_short_plan)
-    if processes.any(process => process.stderr().contains("The disk may have lost")) {
-      return expect_model_ending_or_refusal()
-    }
-
-    expect_every_vole_in_one_place()
-    run_to_end(["A", "B"])
-    power_loss()
-    expect_model_ending()
-  })
+  with_world(short_plan, () => expect_to_outlast_faults())
 }
 
 test "a crossing that's killed after its first save is finished by the sender" with scenarios {
@@ -760,6 +762,52 @@ test "a world from before there were releases still opens, and runs on to the sa
       == plan_text.parse(short_plan)
     expect_model_ending()
   })
+}
+
+const restocked_plan = """
+  seed 1
+  seasons 4
+  survival 0
+  island Holm 10 3
+  release Holm 4 4
+  release Holm 2 2
+  """
+
+test "released voles take the next numbers, are told as released and are counted as born"
+    with scenarios {
+  with_world(restocked_plan, () => {
+    expect run_command("run w Holm")
+      == CommandResult { stdout: "Holm: finished season 4 with 4 voles\n" }
+    expect run_command("voles w").stdout == """
+      VOLE    SEX     BORN  PLACE
+      Holm-6  female     4  on Holm
+      Holm-7  male       4  on Holm
+      Holm-8  female     4  on Holm
+      Holm-9  male       4  on Holm
+
+      """
+    expect run_command("life w Holm-4").stdout
+      == "season 2: released on Holm, female\nseason 3: died on Holm\n"
+    expect run_command("check w").stdout == "9 born - 5 dead = 4 alive, each in exactly one place\n"
+    expect run_command("chart w --format csv").stdout.lines()[3..]
+      == ["Holm,2,2,2,0,0,0,0,0", "Holm,3,0,0,2,0,0,0,0", "Holm,4,4,4,0,0,0,0,0"]
+  })
+}
+
+test "a release that fills an island leaves no room for migrants, and the rest of it gets no numbers"
+    with scenarios {
+  with_world("{exodus_plan}\nrelease B 1 100000", () => {
+    run_to_end(["A", "B"])
+    expect run_command("chart w --format csv").stdout.ends_with("B,1,900,899,0,0,0,0,2\n")
+    expect run_command("life w B-900").stdout == "season 1: released on B, female\n"
+    expect run_command("life w B-901") == refusal("no vole has the number B-901")
+    expect_model_ending()
+  })
+}
+
+test "a release is made just once, wherever a kill, a power cut or a failed write comes"
+    with scenarios {
+  with_world("{short_plan}\nrelease A 1 3\nrelease B 2 12", () => expect_to_outlast_faults())
 }
 
 // Expects this of a forecast on a machine that has only the plan.

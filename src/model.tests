@@ -14,7 +14,11 @@ pub fn story(plan: Plan) -> List<List<Outcome>> {
   var islands = List.filled_by(plan.sites.size, id => release_founders(plan, id))
   var seasons: List<List<Outcome>> = [islands.map(island => island.outcome())]
   for season in 1..=plan.seasons {
-    for edit island in islands { island.live(plan, season) }
+    for edit island in islands {
+      island.live(plan, season)
+      island.restock(plan, season)
+    }
+
     for id in 0..islands.size {
       for (meters, from) in swims(plan, id) {
         swimmers = islands[from].swimmers.filter(((to, _)) => to == id).map(((_, vole)) => vole)
@@ -105,6 +109,13 @@ fn Island.live(edit self, plan: Plan, season: Int) {
   }
 }
 
+fn Island.restock(edit self, plan: Plan, season: Int) {
+  for index in 0..(plan.sites[@id].releases.get(season) else 0) {
+    if @voles.size == @room { break }
+    @add_pup(season, is_female: index % 2 == 0)
+  }
+}
+
 fn choose_island(edit rng: random.Rng, routes: [(Int, Int)]) -> Int {
   weights = routes.map(((meters, _)) => 1_000_000_000_000 / meters)
   ticket = rng.below(weights.sum())
@@ -148,4 +159,16 @@ pub fn random_plan(edit rng: random.Rng) -> Plan {
     sites,
     routes,
   }
+}
+
+// Gives each island a release in about one season of five. Many are too large for it.
+pub fn with_releases(edit rng: random.Rng, take plan: Plan) -> Plan {
+  var stocked = plan
+  for season in 1..=stocked.seasons {
+    for edit site in stocked.sites {
+      if rng.chance(0.2) { site.releases[season] = rng.between(1, 8) }
+    }
+  }
+
+  stocked
 }

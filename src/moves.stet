@@ -39,6 +39,7 @@ pub spec fn is_founding(plan: Plan, island: Island, chapter: Chapter) -> Bool {
     and ashore.born == island.residents
     and ashore.died == []
     and ashore.left == []
+    and ashore.released == []
 }
 
 // Whether a save may replace `before` with `after` and add the chapter, while the other island that
@@ -67,13 +68,16 @@ pub spec fn begins_season(plan: Plan, before: Island, after: Island, ashore: Ash
     and every other: IslandId {
       after.incoming.count_of(other) == plan.routes_between(before.id, other)
     }
-    and after.numbered == before.numbered + ashore.born.size
-    and are_numbered_on(ashore.born, before.id, before.numbered)
+    and after.numbered == before.numbered + ashore.newborn().size
+    and are_numbered_on(ashore.newborn(), before.id, before.numbered)
     and after.at_sea == ashore.left
-    and after.residents.size + after.at_sea.size
+    and ashore.released.size
+      <= after.residents.size
+      <= max(room(plan, before.id), before.residents.size)
+    and after.residents.size - ashore.released.size + after.at_sea.size
       <= max(room(plan, before.id), before.residents.size)
     and every vole: Vole {
-      before.residents.count_of(vole) + ashore.born.count_of(vole)
+      before.residents.count_of(vole) + ashore.newborn().count_of(vole)
         == after.residents.count_of(vole)
           + after.at_sea.count(migrant => migrant.vole == vole)
           + ashore.died.count_of(vole)

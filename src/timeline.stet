@@ -53,7 +53,7 @@ fn Timeline.add(edit self, chapter: Chapter) {
   census.population = chapter.population
   match chapter.event {
     :ashore(ashore) => {
-      census.born += ashore.born.size
+      census.born += ashore.born.size + ashore.released.size
       census.died += ashore.died.size
       census.left += ashore.left.size
     }

@@ -157,3 +157,19 @@ test "a region holds the worst that every season could bring, whatever its neigh
   expect region.journal_start + size <= region.name_tags
   expect frame.wrap(bytes.encode(largest_state(0, room, neighbors))).size <= region.slot_size
 }
+
+test "so it does if a release fills the island again in every season" {
+  room = each(1, 300)
+  var text = "seed 1\nseasons 40\nisland A {room} 0\n"
+  for season in 1..=40 { text.add("release A {season} 100000\n") }
+  create("w", plan_text.parse(text))
+  world = World.open_to_run("w")
+  voles = largest_voles(room)
+  busiest = Ashore { died: voles, born: voles, left: largest_migrants(room), released: voles }
+  var size = world.write_chapter(0, 0, largest_chapter(:ashore(Ashore { born: voles })))
+  for _ in 1..=40 {
+    size = world.write_chapter(0, size, largest_chapter(:ashore(busiest)))
+  }
+
+  expect world.regions[0].journal_start + size <= world.regions[0].name_tags
+}
