@@ -794,6 +794,22 @@ test "released voles take the next numbers, are told as released and are counted
   })
 }
 
+test "a release recolonizes an empty island, and the vole then counts as surviving" with scenarios {
+  with_world(restocked_plan, () => {
+    run_to_end(["Holm"])
+    expect run_command("chart w").stdout == """
+      Holm  ×▂×▄
+
+      Each column is 1 season. █ full  × died out  · empty
+
+      Holm: died out in 1, recolonized in 2, died out in 3, recolonized in 4
+      The vole survived to season 4, with 4 voles on 1 of 1 island.
+
+      """
+    expect run_command("chart w --format svg").stdout.contains("The vole survived to season 4,")
+  })
+}
+
 test "a release that fills an island leaves no room for migrants, and the rest of it gets no numbers"
     with scenarios {
   with_world("{exodus_plan}\nrelease B 1 100000", () => {

@@ -113,10 +113,8 @@ pub fn Timeline.turnings(self) -> List<Turning> {
 pub fn verdict(timelines: [Timeline], planned_seasons: Int) -> Text {
   latest =
     (timelines.map(timeline => timeline.seasons.size).min() else panic("a plan has an island")) - 1
-  for season in 0..=latest {
-    if timelines.all(timeline => timeline.seasons[season].population == 0) {
-      return "The vole died out everywhere in season {season}."
-    }
+  if empty_since(timelines, latest) is some(season) {
+    return "The vole died out everywhere in season {season}."
   }
 
   voles = timelines.sum(timeline => timeline.seasons[latest].population).with_noun("vole", "voles")
@@ -128,4 +126,24 @@ pub fn verdict(timelines: [Timeline], planned_seasons: Int) -> Text {
   }
 
   "The vole {when}, with {voles} on {occupied.with_commas()} of {timelines.size.with_noun("island", "islands")}."
+}
+
+// Returns the season from which every island has been empty, up to the latest. An earlier
+// extinction doesn't count, since a release has undone it.
+fn empty_since(timelines: [Timeline], latest: Size) -> Int? {
+  claim (result is none) == timelines.any(timeline => timeline.is_occupied(latest))
+  claim if result is some(first) {
+    0 <= first <= latest
+      and (first == 0 or timelines.any(timeline => timeline.is_occupied(first - 1)))
+      and every season in first..=latest {
+        not timelines.any(timeline => timeline.is_occupied(season))
+      }
+  }
+
+  var first = latest + 1
+  while first > 0 and timelines.all(timeline => timeline.seasons[first - 1].population == 0) {
+    first -= 1
+  }
+
+  if first <= latest { first } else { none }
 }
