@@ -7,11 +7,14 @@ pub fn found(plan: Plan) -> List<Island> {
   List.filled_by(plan.sites.size, id => Island.found(plan, id).0)
 }
 
-// Takes every island through its next season, to the end of the last crossing.
-pub fn play_season(plan: Plan, edit islands: [Island]) {
+// Takes every island through its next season, to the end of the last crossing. Returns how many
+// pups were born on each.
+pub fn play_season(plan: Plan, edit islands: [Island]) -> List<Size> {
+  var pups = List<Size>()
   for edit island in islands {
     if island.next_step(plan) is not some(:begin_season) { panic("each island is between seasons") }
-    _ = island.begin_season(plan)
+    :ashore(ashore) = island.begin_season(plan).event else panic("a season begins ashore")
+    pups.push(ashore.born.size)
   }
 
   for id in 0..islands.size {
@@ -21,6 +24,8 @@ pub fn play_season(plan: Plan, edit islands: [Island]) {
       })
     }
   }
+
+  pups
 }
 
 fn cross(plan: Plan, edit receiver: Island, edit sender: Island, meters: Meters) {

@@ -12,7 +12,7 @@ test "islands in lockstep end each season with the model's voles, and none at se
   plan = each(restless, Plan { ..restless, seed, biology })
   var islands = found(plan)
   for season, outcomes in model.story(plan) {
-    if season > 0 { play_season(plan, edit islands) }
+    if season > 0 { _ = play_season(plan, edit islands) }
     expect islands.map(island => island.residents) == outcomes.map(outcome => outcome.residents)
     expect islands.all(island => island.at_sea == [])
   }
@@ -28,8 +28,8 @@ test "a release changes nothing in any earlier season" (seed: Int, batch: plan.B
   var without = found(before), islands = found(after)
   expect islands == without
   for _ in 1..season {
-    play_season(before, edit without)
-    play_season(after, edit islands)
+    _ = play_season(before, edit without)
+    _ = play_season(after, edit islands)
     expect islands == without
   }
 }

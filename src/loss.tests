@@ -19,11 +19,20 @@ fn random_lines(edit rng: random.Rng) -> List<Text> {
   plan.sites.map(site => "island {site.name} {site.room} {site.founders}") + routes
 }
 
-test "a loss is the plan with its line struck out, and an island takes its routes" (seed: Int) {
+fn random_releases(edit rng: random.Rng, plan: Plan) -> List<Text> {
+  model.with_releases(edit rng, plan).sites.flat_map(site => {
+    site.releases.map((season, voles) => "release {site.name} {season} {voles}")
+  })
+}
+
+test "a loss is the plan with its line struck out, and an island takes its routes and releases" (
+  seed: Int,
+) {
   var rng = random.new(seed)
-  lines = random_lines(edit rng)
+  losable = random_lines(edit rng)
+  lines = each(losable, losable + random_releases(edit rng, parse_lines(losable)))
   plan = parse_lines(lines)
-  expect all(plan).size == lines.size
+  expect all(plan).size == losable.size
   for index, loss in all(plan) {
     words = lines[index].words().list()
     is_island = words[0] == "island"

@@ -109,7 +109,7 @@ test "they end in just the states that they do in lockstep" with scenarios {
     simulate(only: [], () => run_to_end(["C", "A", "B"]))
     plan = plan_text.parse(source)
     var islands = lockstep.found(plan)
-    for _ in 0..plan.seasons { lockstep.play_season(plan, edit islands) }
+    for _ in 0..plan.seasons { _ = lockstep.play_season(plan, edit islands) }
     main_host().run_function(() => {
       world = World.open_to_read("w")
       for island in islands { expect world.load(island.id).island == island }
@@ -1030,6 +1030,52 @@ test "a plan that starts below the floor, or without its only island, is lost in
 
     """
   expect_forecast(source, "--runs 1 --floor 5 --losses", CommandResult { stdout })
+}
+
+const colony_plan = """
+  seed 1
+  seasons 3
+  survival 100
+  fertility 0
+  island Holm 10 4
+  island Stack 8 0
+  release Stack 2 2
+  release Stack 3 1
+  """
+
+test "in a forecast, a release colonizes an island, but isn't breeding" with scenarios {
+  stdout = """
+    Seeds: 1 to 2
+    Floor: 1
+    Lasted to season 3: 2 of 2, or 100.0% (95% interval 34.2% to 100.0%)
+    Lost soonest: none
+
+    SEASON  LASTED  CHANCE    LOW    HIGH
+         1       2  100.0%  34.2%  100.0%
+         2       2  100.0%  34.2%  100.0%
+         3       2  100.0%  34.2%  100.0%
+
+    ISLAND  OCCUPIED  DIED OUT  COLONIZED  BRED
+    Holm      100.0%         0          0     0
+    Stack      66.7%         0          2     0
+
+    """
+  expect_forecast(colony_plan, "--runs 2", CommandResult { stdout })
+}
+
+test "a lost island takes its releases, which have no rows, and a lost run stays lost"
+    with scenarios {
+  stdout = """
+    without,seed,lost_in,voles,islands
+    ,1,,7,2
+    ,2,,7,2
+    island Holm,1,0,3,1
+    island Holm,2,0,3,1
+    island Stack,1,,4,1
+    island Stack,2,,4,1
+
+    """
+  expect_forecast(colony_plan, "--runs 2 --losses --format csv", CommandResult { stdout })
 }
 
 test "a forecast's CSV quotes a name that needs it" with scenarios {

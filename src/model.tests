@@ -7,7 +7,7 @@ import ./plan { Biology, Plan, Route, Site }
 import ./timeline { Census }
 
 // One island at the end of a season.
-pub data Outcome { residents: List<Vole>, census: Census }
+pub data Outcome { residents: List<Vole>, census: Census, pups: Int }
 
 // Returns each island's outcome for each season, beginning with the founders.
 pub fn story(plan: Plan) -> List<List<Outcome>> {
@@ -43,6 +43,7 @@ type Island {
   voles: List<Vole> = [],
   swimmers: List<(Int, Vole)> = [],
   numbered: Int = 0,
+  pups: Int = 0,  // in the latest season
   census: Census = Census {},
 }
 
@@ -53,7 +54,7 @@ fn release_founders(plan: Plan, id: Int) -> Island {
 }
 
 fn Island.outcome(self) -> Outcome {
-  Outcome { residents: @voles, census: Census { ..@census, population: @voles.size } }
+  Outcome { residents: @voles, census: Census { ..@census, population: @voles.size }, pups: @pups }
 }
 
 fn Island.add_pup(edit self, season: Int, is_female: Bool) {
@@ -94,7 +95,8 @@ fn Island.live(edit self, plan: Plan, season: Int) {
     }
   }
 
-  for _ in 0..min(pups, free) { @add_pup(season, is_female: rng.below(2) == 0) }
+  @pups = min(pups, free)
+  for _ in 0..@pups { @add_pup(season, is_female: rng.below(2) == 0) }
 
   routes = swims(plan, @id)
   if routes.is_empty() { return }

@@ -49,6 +49,11 @@ pub fn is_name(text: Str) -> Bool {
 pub fn Plan.name(self, id: IslandId) -> Str { @sites[id].name }
 pub fn Plan.find(self, name: Str) -> IslandId? { @sites.find_where(site => site.name == name) }
 
+// Returns the last season in which voles are released, which is 0 if there are only founders.
+pub fn Plan.last_release(self) -> Season {
+  @sites.filter_map(site => site.releases.keys().max()).max() else 0
+}
+
 pub spec fn Route.joins(self, one: Int, other: Int) -> Bool {
   (@from == one and @to == other) or (@from == other and @to == one)
 }

@@ -19,7 +19,8 @@ pub fn Tally.add(edit self, other: Tally) {
 }
 
 pub data Story {
-  // All the voles at the end of each season, from season 0. It stops early if there are none.
+  // All the voles at the end of each season, from season 0. It stops early if there are none, and
+  // no release is to come.
   voles: List<Int>,
   occupied: Int,  // how many islands have voles at the end
   tallies: List<Tally>,
@@ -27,14 +28,13 @@ pub data Story {
 
 pub fn play(plan: Plan) -> Story {
   var islands = lockstep.found(plan)
-  var watches = islands.map(island => Watch(island.residents.size, island.numbered))
+  var watches = islands.map(island => Watch(island.residents.size))
   var voles: List<Int> = [count_voles(islands)]
-  for _ in 1..=plan.seasons {
-    if voles.last() == 0 { break }  // Nothing more can happen.
-    lockstep.play_season(plan, edit islands)
-    for id, island in islands {
-      watches[id].end_season(island.residents.size, island.numbered)
-    }
+  last_release = plan.last_release()
+  for season in 1..=plan.seasons {
+    if voles.last() == 0 and season > last_release { break }  // Nothing more can happen.
+    pups = lockstep.play_season(plan, edit islands)
+    for id, island in islands { watches[id].end_season(island.residents.size, pups[id]) }
 
     voles.push(count_voles(islands))
   }
@@ -65,16 +65,14 @@ pub spec fn Story.lasts(self, season: Int, floor: Int) -> Bool {
 
 // Keeps an island's tally as the seasons go by. A Timeline of each would take gigabytes in the
 // largest plans.
-type Watch { is_occupied: Bool, numbered: Size, awaits_pup: Bool = false, tally: Tally = Tally {} }
+type Watch { is_occupied: Bool, awaits_pup: Bool = false, tally: Tally = Tally {} }
 
-fn Watch.new(population: Size, numbered: Size) -> Watch {
-  Watch { is_occupied: population > 0, numbered }
-}
+fn Watch.new(population: Size) -> Watch { Watch { is_occupied: population > 0 } }
 
-// `numbered` is how many voles have been born on the island so far.
-fn Watch.end_season(edit self, population: Size, numbered: Size) {
+// `pups` is how many were born on the island in this season. A released vole isn't one.
+fn Watch.end_season(edit self, population: Size, pups: Size) {
   // A pup counts even if the island dies out in the season of its birth.
-  if @awaits_pup and numbered > @numbered {
+  if @awaits_pup and pups > 0 {
     @tally.bred += 1
     @awaits_pup = false
   }
@@ -86,5 +84,5 @@ fn Watch.end_season(edit self, population: Size, numbered: Size) {
     @awaits_pup = is_occupied
   }
 
-  (@is_occupied, @numbered) = (is_occupied, numbered)
+  @is_occupied = is_occupied
 }
