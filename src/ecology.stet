@@ -115,6 +115,16 @@ pub fn live(
     or (season % 4 != 0 and (old residents).any(vole => not vole.is_female))
   claim result.born.size <= 5 * (old residents).count(vole => vole.is_female)
 
+  // A release is what the plan asks for in this season, and is only cut short by a full island.
+  spec asked = plan.sites[id].releases.get(season) else 0
+  claim result.released.size <= asked
+  claim result.released.size == asked or residents.size >= plan.sites[id].room
+
+  // Its voles are newborn, female and male by turns, and still there after the departures.
+  claim every index, vole in result.released {
+    vole.born == season and vole.is_female == (index % 2 == 0) and residents.has(vole)
+  }
+
   var rng = dice(plan, Occasion { id, season, sender: none })
   room = plan.sites[id].room
   died = die(edit rng, plan.biology, season, edit residents)
