@@ -23,7 +23,7 @@ route B C 200
 route C A 300
 route C D 100
 route D E 250
-"""
+""" + "".join(f"release {NAMES[season % 5]} {season} 20\n" for season in range(3, 151, 3))
 started = []
 
 

@@ -44,10 +44,16 @@ replay "" 8 '^#'
 replay "island Linga" 9 Linga
 replay "route Hamar Holm" 7 'route Hamar Holm'
 
+# With releases too. Without Linga, the later islands' releases move up the plan with them.
+printf 'release Stack 40 9\nrelease Linga 8 30\nrelease Holm 12 100000\n' >> plan
+"$PROGRAM" forecast plan --runs 3 --floor 100 --losses --format csv > runs
+replay "" 8 '^#'
+replay "island Linga" 9 Linga
+
 # Each of these takes a few seconds at most.
 forecast() { timeout 60 "$PROGRAM" forecast plan "$@" > out; }
 
-sed -i 's/^seasons .*/seasons 160/' plan
+sed -i '/^release/d; s/^seasons .*/seasons 160/' plan
 forecast --runs 1000
 grep -q '^Seeds: 7 to 1006$' out
 
@@ -62,6 +68,12 @@ grep -q '^Lasted to season 100000: 2 of 2' out
 printf 'seed 1\nseasons 8\nisland A 100000 100000\nisland B 100000 0\nroute A B 1\n' > plan
 forecast --runs 4
 grep -q '^B  *100.0%  *0  *4  *4$' out
+
+# The largest release in each of the most seasons.
+printf 'seed 1\nseasons 100000\nsurvival 0\nisland A 10 0\n' > plan
+seq 100000 | sed 's/.*/release A & 100000/' >> plan
+forecast --runs 2 --format csv
+grep -qx ',2,0,10,1' out
 
 # The most islands, and each a neighbor of the first hundred.
 awk 'BEGIN {

@@ -35,6 +35,13 @@ route C A 1
 END
 run_plan
 
+# So they do if it's the largest release that fills them, in every season.
+for island in A B C; do
+  for season in 1 2 3 4; do echo "release $island $season 100000"; done
+done >> plan
+run_plan
+"$PROGRAM" chart world | grep -q 'with 300,000 voles'
+
 # All of the largest island's voles swim for the smallest, whose journal has to record them.
 cat > plan <<END
 seed 1
