@@ -46,16 +46,24 @@ A plan is a text file such as [examples/chain.txt](examples/chain.txt). `#` begi
 | `seasons N` | How long to run, up to 100,000. Season 1 is a spring | |
 | `island NAME ROOM VOLES` | An island with room for up to 100,000, and its founders. There can be 1,000 | |
 | `route NAME NAME METERS` | Two islands, named above, that voles can swim between | |
+| `release NAME SEASON VOLES` | Puts 1 to 100,000 captive-bred voles on an island named above, in a season from 1 to the last. One for each island and season, in any order | |
 | `survival PERCENT` | A vole's chance of surviving a season. It's 0.85 of that in winter | 80 |
 | `storms PERCENT` | The chance that an island's winter is a storm, when it's only 0.15 of that | 15 |
 | `fertility PERCENT` | A female's chance of a litter, times the share of the island that's free | 80 |
 | `wanderlust PERCENT` | A vole's chance of leaving, times the share of the island that's taken | 20 |
 | `range METERS` | The swim that half of the migrants survive | 400 |
 
-A season has deaths, births, departures and arrivals, in that order. No vole outlives eight seasons.
-A litter has 2 to 5 pups, needs a male on the island, and never comes in winter. A neighbor that's
-twice as far is chosen half as often. Migrants land from the nearest neighbor first, and each one's
-chance of settling is the share of the island that's still free. The others die.
+A season has deaths, births, departures, any release and arrivals, in that order. No vole outlives
+eight seasons. A litter has 2 to 5 pups, needs a male on the island, and never comes in winter. A
+neighbor that's twice as far is chosen half as often. Migrants land from the nearest neighbor first,
+and each one's chance of settling is the share of the island that's still free. The others die.
+
+Like founders, released voles are newborn, and female and male by turns, beginning with a female. They
+take the island's next numbers, and are ordinary voles from then on. `life` says "released on", and
+`check` and the chart's CSV count them as born. **Only as many are put out as the island has room
+for** after that season's departures. The rest stay in captivity, and aren't counted anywhere. A
+release on an empty island colonizes or recolonizes it, and the chart's verdict passes over an
+extinction everywhere that a release has since undone.
 
 ## Forecasts
 
@@ -67,8 +75,8 @@ those that follow it. It needs no world, writes no file, and uses every core. Th
 | Option | Meaning | Default |
 |-|-|-|
 | `--runs N` | How many seeds to play, up to 100,000 | 100 |
-| `--floor N` | A run is lost in the first season, from season 0, that ends with fewer voles than this on all the islands together. It stays lost even if they recover | 1 |
-| `--losses` | Also plays the seeds without each island and each route, one at a time. Each is the plan with that line struck out, and an island takes its routes with it | |
+| `--floor N` | A run is lost in the first season, from season 0, that ends with fewer voles than this on all the islands together. It stays lost even if they recover or more are released | 1 |
+| `--losses` | Also plays the seeds without each island and each route, one at a time. Each is the plan with that line struck out, and an island takes its routes and releases with it. A release has no row of its own | |
 | `--format` | `text`, or `csv` for a row for each run: what it's without, its seed, the season it was lost in, and the voles and occupied islands at the last season | `text` |
 
 LOW and HIGH are a chance's 95% Wilson score interval. The table of islands covers every season of
@@ -79,7 +87,11 @@ every run, lost or not:
 | OCCUPIED | The share of seasons, from season 1, that ended with a vole there |
 | DIED OUT | Extinctions, as in the chart |
 | COLONIZED | Colonizations and recolonizations, as in the chart. A lone arrival counts |
-| BRED | Those after which a pup was born there, up to and including the season in which it next died out |
+| BRED | Those after which a pup was born there, up to and including the season in which it next died out. A released vole isn't a pup |
+
+**A loss can seem to help by chance.** Striking out an island gives the later ones new dice, so even
+the loss of one that doesn't matter changes each seed's story. Compare the intervals, and not single
+seeds or small differences in the chance.
 
 To replay a run as a world, put its seed in a copy of the plan:
 
@@ -91,8 +103,8 @@ To replay a run as a world, put its seed in a copy of the plan:
     wait
     out/islands chart replay.world
 
-For a run with a loss, also delete that line from the copy, and an island's routes with it. Leave the
-other lines in their order, since an island's dice go by its place in the plan.
+For a run with a loss, also delete that line from the copy, and an island's routes and releases with
+it. Leave the other lines in their order, since an island's dice go by its place in the plan.
 
 ## Limits
 
@@ -115,7 +127,7 @@ while no island is running or all are paused, or the copy may be refused as dama
 ## What's proved
 
 For all the islands together, after any number of saves in any order, and so also when a process
-has died halfway through a crossing (src/runs.stet):
+has died halfway through a crossing (src/runs.stet). A release counts as a birth here:
 
 - A vole that has been born and hasn't died is in exactly one place, and any other is in none. No
   two voles, living or dead, share a number. No island is over its room.
@@ -146,6 +158,12 @@ For single steps:
 - In the population model, no vole outlives eight seasons. Pups never come in winter, need a male
   at the start of the season, and number at most five for each female then. That their parents
   survive the season's deaths, and that an island passes in the right season, are only tested.
+- In the population model, a season releases as many voles as the plan has for that island and season,
+  and none if it has no release. It only releases fewer if the island is then full. They're newborn,
+  female and male by turns, numbered after the season's pups, and still there after its departures.
+- The season that a verdict is given for dying out everywhere is the first of the empty seasons that
+  run up to the latest, and there's none if the latest has a vole. Finding the slowest island's season,
+  and the verdict's words, are only tested.
 - Each island, season and landing has its own stream number for its dice. That each step uses its
   own is only tested.
 
@@ -170,7 +188,10 @@ The rest is only tested:
   plain model in one process, which shares no logic with the program. They try random schedules, a
   simulated kill, power cut or failed write at each file operation, and real processes under SIGKILL
   and SIGSTOP. One seed's story and one new world's bytes are pinned to the file's signature.
-- That a region has room for the worst case, even beside a much larger island.
+- That a release changes nothing in an earlier season, by playing random plans with and without one.
+- That a plan with no release tells the story that it always did, by the pinned seed, and that a world
+  from before releases opens and runs on, by one that an earlier build left half run.
+- That a region has room for the worst case, even beside a much larger island or with releases.
 - The file's format and its recovery, which bytes a lock covers, and the messages about waiting.
 - That a file which is cut short is refused, and that an island stops if it loses its file.
 - The population model's rates, the reports, the drawing of the charts, and the plan's parser, apart
