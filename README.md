@@ -113,6 +113,7 @@ it. Leave the other lines in their order, since an island's dice go by its place
   for 100,000 and 100 neighbors takes about six seconds a season.
 - A world file has room for the worst case. So on ext4, `new` refuses 100 islands that are all
   neighbors, with room for 10,000 and 10,000 seasons, though they'd use far less.
+- Each island's process holds all of the plan's releases. Two million of them take about 90 MB.
 
 ## How it works
 
