@@ -174,6 +174,7 @@ pub fn Island.begin_season(edit self, plan: Plan) -> Chapter {
   @season += 1
   ashore = ecology.live(plan, @id, @season, @numbered, edit @residents)
   @numbered += ashore.born.size + ashore.released.size
+  prove @id < plan.sites.size  // So `live` and moves.stet speak of the same room.
   @at_sea = ashore.left
   @incoming = plan.neighbors(@id).map(neighbor => neighbor.id)
   @outgoing = @incoming
