@@ -96,7 +96,7 @@ pub proof fn a_move_keeps_islands_sound(plan: Plan, islands: [Island], move: Mov
       and (plan.routes_between(id, other) == 0
         or (are_in_step(later[id], later[other]) and are_in_step(later[other], later[id])))
   } by {
-    routes_go_both_ways(plan, id, other)
+    routes_go_both_ways(plan, id, other)  // So each is the other's neighbor, or neither is.
     if plan.routes_between(id, other) != 0 {
       stays_in_step(plan, islands[id], islands[move.partner], move, islands[other])
     }
@@ -160,7 +160,7 @@ proof fn changes_elsewhere(plan: Plan, islands: [Island], move: Move, at: Int, v
   is_landed =
     move.chapter is some(chapter) and chapter.event is :landing(_, _) and at == move.partner
   routes_go_both_ways(plan, at, id)
-  prove not is_landed or is_pending(sender, islands[id])
+  prove not is_landed or is_pending(sender, islands[id])  // Only voles in the water are landed.
   prove every migrant in sender.at_sea {
     is_swimming(later, sender, migrant)
       == (is_swimming(islands, sender, migrant) and not (is_landed and migrant.to == id))

@@ -56,7 +56,7 @@ pub proof fn every_vole_is_in_one_place(plan: Plan, founded: [Island], run: [Mov
   claim now.islands.size == plan.sites.size
     and every id, island in now.islands { island.residents.size <= plan.sites[id].room }
 
-  stays_sound(plan, founded, run)
+  stays_sound(plan, founded, run)  // A sound island is within its room.
   books_balance(plan, founded, run, vole)
   numbers_are_used_once(plan, founded, run, vole)
   prove now.born.count_of(vole) <= with_number_of(now.born, vole)
