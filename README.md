@@ -136,48 +136,63 @@ has died halfway through a crossing (src/runs.stet). A release counts as a birth
   wait for each other's progress in a ring, or for an island that has finished.
 - The list behind `voles` and `check` has each living vole once, at its place, and no other.
 
-Those are about the saves that src/moves.stet allows. `new` and `run` are proved to make no others,
-given the states that they load. The proof stops at the file: that a load returns the latest save,
-that a save which is cut short has no effect, and that the kernel's locks keep other processes out
-are only tested.
+`new` and `run` are proved to make only the saves that those rules cover (src/moves.stet), given the
+states that they load. The proof stops at the file: that a load returns the latest save, that a save
+which is cut short has no effect, and that the kernel's locks keep other islands out are only tested.
 
-For single steps:
+It also assumes that nothing else writes to the file. **End every island's process before you copy
+anything over its world.** Pausing isn't enough: an island may still write to the copy, and `run`,
+`status` and `voles` can then give wrong answers without warning (REVIEWS.md).
 
-- A running island only saves a region that it has locked. A step locks just its own two regions, the
-  lower first, and keeps neither if it can't get both, or once it's over.
+For locking, saving and reading:
+
+- A running island only saves a region that it has locked. A step locks at most two regions, its own
+  and one other, the lower first. It keeps neither if it can't get both, or once it's over.
 - In a crossing, the sender's list is only cleared after the receiver's change has been saved.
 - A save writes its journal entry, then syncs, and then writes its state. Each write stays inside
   its own part of its island's region, and no two regions overlap. An island syncs before it exits
   as finished.
-- A reader only accepts a reading if the slots' stamps were the same before and after it. That such
-  a reading is of one moment is only tested, by interrupting a reader at each of its reads.
-- A reader refuses a file in which two neighbors disagree about their crossings, and no run leaves
-  them like that. That what it accepts of a spoiled file still has every vole is only tested.
-- Each journal entry has the season and the population that its step left the island with. A chart
-  takes a season's population from the last entry that it's given for it, and its extinctions and
-  (re)colonizations are exactly those in the populations. Reading the journals is only tested.
-- In the population model, no vole outlives eight seasons. Pups never come in winter, need a male
-  at the start of the season, and number at most five for each female then. That their parents
-  survive the season's deaths, and that an island passes in the right season, are only tested.
-- In the population model, a season releases as many voles as the plan has for that island and season,
-  and none if it has no release. It only releases fewer if the island is then full. They're newborn,
-  female and male by turns, numbered after the season's pups, and still there after its departures.
-- The season that a verdict is given for dying out everywhere is the first of the empty seasons that
-  run up to the latest, and there's none if the latest has a vole. Finding the slowest island's season,
-  and the verdict's words, are only tested.
-- Each island, season and landing has its own stream number for its dice. That each step uses its
-  own is only tested.
+- A command that only reads starts again if any state's size or checksum changed while it read. That
+  it therefore sees all the islands at one moment is only tested.
+- Such a command refuses a file in which two neighbors disagree about their crossings, and no run
+  leaves them like that. That a spoiled file which it accepts still has every vole is only tested.
+
+For one season on one island (src/ecology.stet):
+
+- No vole is left alive eight seasons after the season recorded for its birth.
+- Pups never come in winter, need a male at the start of the season, and number at most five for each
+  female then. That their parents survive the season's deaths is only tested.
+- A release puts out as many voles as the plan asks for, or fewer only if they fill the island. There
+  are none in a season without a release. They're newborn, female and male by turns, numbered after
+  the season's pups, and none of them leaves in that season.
+- Each island, season and landing has a different number from which to draw its dice.
+
+That each island applies these rules with the right season and the right dice, and records the right
+season for a pup's birth, is only tested.
+
+For a chart:
+
+- Each journal entry has the island's season and population after that step. A chart takes a season's
+  population from the last entry that it has read for it.
+- Its extinctions, colonizations and recolonizations are exactly those in the populations.
+- The vole only counts as having died out everywhere if every island is empty in the latest season.
+  It died out in the first season of that unbroken stretch without voles.
+
+Reading the journals, finding the latest season that every island has finished, and putting the verdict
+into words are only tested.
 
 For a forecast:
 
 - With the same plan and seeds, the number of runs that lasted never rises with a later season or a
   higher floor.
-- Each seed is played once. Its run is lost in the first season whose count of voles is below the
-  floor, and the run lost soonest is the earliest, with the lowest seed. Counting the voles, and
-  putting these numbers in the right places in the text and the CSV, are only tested.
+- Each seed is played once, and its run is lost in the first season whose count of voles is below the
+  floor. Of the runs that were lost soonest, the one with the lowest seed is picked.
 - A chance is rounded with halves up, lies within its interval, and only shows as 0.0% for none and
   100.0% for all. That the interval is Wilson's is only tested.
 - Once it has read the plan, it opens no file.
+
+Counting the voles, playing each loss with the same seeds and floor, and putting the numbers in the
+right places in the text and the CSV are only tested.
 
 The rest is only tested:
 
@@ -194,7 +209,8 @@ The rest is only tested:
   from before releases opens and runs on, by one that an earlier build left half run.
 - That a region has room for the worst case, even beside a much larger island or with releases.
 - The file's format and its recovery, which bytes a lock covers, and the messages about waiting.
-- That a file which is cut short is refused, and that an island stops if it loses its file.
+- That a file which is cut short is refused, and that an island stops if it loses its file. It may
+  finish a save first.
 - The population model's rates, the reports, the drawing of the charts, and the plan's parser, apart
   from a proof that it allows two islands one route at most.
 
