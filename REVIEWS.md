@@ -72,3 +72,85 @@ These are all as README.md or NOTES.md says, but could hurt a user.
 - `check` while 300 islands ran, and the messages about missing neighbors.
 
 Power cuts and failed syncs weren't tried.
+
+## 2027-01-06, of d939bd7 (the same code, where the review above didn't look)
+
+Five more bugs. None loses a vole or changes a story. Times are on four cores.
+
+### Bugs, worst first
+
+**1. Calling `status` over and over all but stops the islands.**
+
+    awk 'BEGIN { print "seed 1\nseasons 160\nstorms 0"
+      for (i = 0; i < 6; i++) print "island I" i, 10000, 5000
+      for (i = 1; i < 6; i++) print "route I" (i - 1), "I" i, 100 }' > big.txt
+    islands new big.txt w
+    timeout 120 sh -c 'while islands status w > /dev/null; do :; done' &
+    time (for i in 0 1 2 3 4 5; do islands run w I$i & done; wait)
+
+- Right: not far above the 7 s that it takes with no reader. README.md says that `status` works while
+  islands run, and NOTES.md that it keeps them out "for a moment". A script may well poll it.
+- Seen: 96 s. With two such loops, the islands were at season 23 of 160 after 120 s.
+- Twenty islands with room for 100,000, half full, take 8 s for 10 seasons. One loop made that 149 s.
+  With two, they were at seasons 1 to 3 after 300 s. One loop with `sleep 0.1` made it 20 s, and with
+  `sleep 2` it did no harm.
+
+**2. A default forecast of a mainland with many islets takes minutes.**
+
+    awk -v n=999 'BEGIN { print "seed 1\nseasons 160\nisland Main 100000 100000"
+      for (i = 0; i < n; i++) print "island I" i, 40, 20 "\nroute Main I" i, 200 + i }' > hub.txt
+    islands forecast hub.txt
+
+- Right: about 40 s at most. The same islands in a chain, with as many routes, take 33 s, and end with
+  about 50,000 voles to this plan's 59,000. With n=1 it takes 8 s.
+- Seen: 137 s, or 9 minutes of processor time. It has a tenth of the routes of the earlier review's
+  bug 2, so try both plans after mending either.
+
+**3. Islands that wait for the same missing neighbor keep changing their reason.** Make hub.txt as
+above with n=100, and start all but Main:
+
+    islands new hub.txt w
+    for i in $(seq 0 99); do timeout 60 islands run w I$i & done 2> messages; wait
+
+- Right: about 100 lines, with each island's last being "waiting for Main, which isn't running". That's
+  rule 4, and NOTES.md has an island speak again "only if the reason changes". Main is missing throughout.
+- Seen: 1,813 lines in the minute. Each island alternates that message with "waiting for its turn at
+  Main's region, which others keep busy", which doesn't say to start Main. In another try, that was the
+  last word of 11 of the 100, and with n=999 of 806. With n=10 it didn't happen.
+
+**4. An island doesn't name a dead neighbor while a paused one has its region locked.** The plan has
+`seed 1`, `seasons 100000`, `storms 0`, islands A, B and C with `50 20`, `route A B 100` and
+`route A C 200`. Run all three, and after 0.1 s pause B and kill C.
+
+- Right: A's message ends with ", and for C, which isn't running". NOTES.md says that a wait "also names
+  each other neighbor that isn't running and has yet to land this season's migrants" (and see rule 4).
+- Seen, in 3 of 60 tries: for over 6 s, only "A: waiting for B, which is paused or slow and has A's
+  region locked". A named C once B had been killed too.
+
+**5. Three commands exit with 101 if their output is on a full disk.** Run `islands check w > /dev/full`
+on a sound world, or likewise `life` or `run`.
+
+- Right: exit 1, as README.md says of a failure. `status` and `chart` do, with "islands: standard
+  output: the disk is full".
+- Seen: exit 101, and "The program couldn't write its standard output."
+
+### For the owner to decide
+
+- **`run` doesn't notice that a world's history is gone.** In 404 of 1,000 worlds that had lost writes
+  as after a failed sync, every island ran to the end and exited with 0. The living voles were right, but
+  `chart` and `check` refused the world. NOTES.md allows that, but a long run can be wasted. Should `run`
+  read its journal when it starts?
+
+### Tried, with nothing found
+
+- 1,000 power cuts, rebuilt from a trace of four real processes, keeping a random choice of the 512-byte
+  sectors written since the last sync. Each passed `check`, and ran on to the same voles and CSV.
+- The 1,000 failed syncs above, made in the same way. Each told the same story or was refused.
+- 200 errors injected into a real island's syncs, writes, reads and locks, and seven signals other than
+  KILL and STOP. There was no panic, and a restart always gave the same story.
+- The example's forecast over 10,000 seeds, beside a model in Python with dice of its own. The chance of
+  lasting, and each island's occupancy and extinctions, agreed.
+- Every reader on ten million voles (5 s at most, though `voles` takes 2.4 GB), `check`, `life` and the
+  charts on 100,000 seasons, and worlds with a hub of 999 neighbors or 200 islands that are all neighbors.
+- Six `new`s at once, a folder, `-` or a dangling link as the world, `run` with its standard streams
+  closed or appended to the world, odd paces, CRLF, and names with joiners, Hebrew, `]]>` or U+FFFF.
