@@ -1,10 +1,7 @@
 # Notes
 
 ## Open questions
-- A release "puts that many voles" on an island, but rule 6 says that no island is ever over its room.
-  What should become of those that don't fit? Here the rule wins: only as many are put out as there's
-  room for after the departures. The rest stay in captivity, so they get no number, and count as
-  neither born nor dead. Nothing warns of it, even if the line asks for more than the whole room.
+None.
 
 ## Rules that must always hold
 1. Every living vole is in exactly one place, even if a process dies halfway through a crossing.
@@ -40,6 +37,7 @@
 - A chart shows only the seasons that an island has finished. Its verdict stops at the slowest island.
 - If no vole is left by then, the verdict gives the season since which there has been none, even if a
   release is still to come.
+- Nothing warns that a release was cut short, even if its line asks for more than the whole room.
 - An island that loses its last vole and has a release in the same season hasn't died out.
 - A `release` line may come above the `seasons` line. If it's then past the last season, it's the
   release's line that's refused, once the other lines have been read.
