@@ -4,9 +4,10 @@ import ./plan_text
 
 fn model_outcome(plan: Plan, floor: Floor) -> Outcome {
   seasons = model.story(plan).map(islands => islands.map(island => island.residents.size))
+  first = model.first_season_with_voles(plan)
   Outcome {
     seed: plan.seed,
-    lost_in: seasons.find_where(populations => populations.sum() < floor),
+    lost_in: seasons[first..].find_where(voles => voles.sum() < floor).map(later => first + later),
     voles: seasons[plan.seasons].sum(),
     occupied: seasons[plan.seasons].count(population => population > 0),
   }
@@ -14,7 +15,9 @@ fn model_outcome(plan: Plan, floor: Floor) -> Outcome {
 
 test "each run turns out as the model does with its seed" (seed: Int) {
   var rng = random.new(seed)
-  (plan, runs, floor) = (model.random_plan(edit rng), rng.between(1, 5), rng.between(1, 15))
+  (plain, runs, floor) = (model.random_plan(edit rng), rng.between(1, 5), rng.between(1, 15))
+  stocked = each(plain, model.with_releases(edit rng, plain))
+  plan = each(stocked, model.without_founders(stocked))
   expect play(plan, runs, floor).outcomes
     == List.filled_by(runs, index => model_outcome(Plan { ..plan, seed: plan.seed + index }, floor))
 }

@@ -1,6 +1,7 @@
 // These tests run the real main on a simulated machine.
 import codec
 import io
+import random
 import sha256
 import sim
 import server/scenarios {
@@ -1172,6 +1173,31 @@ test "a chart doesn't say that the vole died out before it was released" with sc
       == "Holm\n\nEach column is 1 season. █ full  × died out  · empty\n\n{verdict}\n"
     expect run_command("chart w --format svg").stdout.contains(">{verdict}<")
     expect run_command("run w Holm").stdout == "Holm: finished season 3 with 5 voles\n"
+  })
+}
+
+test "a verdict awaits the first voles just until every island has got to them" (seed: Int)
+    with scenarios {
+  var rng = random.new(seed)
+  apart = Plan { ..model.random_plan(edit rng), routes: [] }  // So each can be at any season.
+  stocked = model.with_releases(edit rng, apart)
+  plan = if rng.chance(0.8) { model.without_founders(stocked) } else { stocked }
+  reached = plan.sites.map(_ => rng.between(0, plan.seasons))
+  (latest, first) = (reached.sorted()[0], model.first_season_with_voles(plan))
+  scenarios.run(main, autostart: false, () => {
+    main_host().run_function(() => {
+      world.create("w", plan)
+      for id, seasons in reached {
+        for _ in 0..seasons { save_beginning(World.open_to_run("w"), id) }
+      }
+    })
+
+    for format in ["text", "svg"] {
+      drawn = run_command("chart w --format {format}").stdout
+      expect drawn.contains("No voles by season {latest}. The first release is in season {first}.")
+        == (latest < first)
+      expect drawn.contains("The vole ") == (latest >= first)
+    }
   })
 }
 

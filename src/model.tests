@@ -174,3 +174,14 @@ pub fn with_releases(edit rng: random.Rng, take plan: Plan) -> Plan {
 
   stocked
 }
+
+// Returns the plan with every island empty at first.
+pub fn without_founders(take plan: Plan) -> Plan {
+  Plan { ..plan, sites: plan.sites.map(site => Site { ..site, founders: 0 }) }
+}
+
+// Returns the first season that ends with any vole, or 0 if none ever does. No vole can be lost
+// before then.
+pub fn first_season_with_voles(plan: Plan) -> Int {
+  story(plan).find_where(islands => islands.any(island => island.residents.size > 0)) else 0
+}
