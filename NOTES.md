@@ -36,7 +36,7 @@ None.
 - A second process for an island that's running tries for a second, and then exits with 1.
 - A chart shows only the seasons that an island has finished. Its verdict stops at the slowest island.
 - If no vole is left by then, the verdict gives the season since which there has been none, even if a
-  release is still to come.
+  release is still to come, unless it's the first release of a plan with no founders.
 - Nothing warns that a release was cut short, even if its line asks for more than the whole room.
 - An island that loses its last vole and has a release in the same season hasn't died out.
 - A `release` line may come above the `seasons` line. If it's then past the last season, it's the

@@ -63,7 +63,9 @@ take the island's next numbers, and are ordinary voles from then on. `life` says
 `check` and the chart's CSV count them as born. **Only as many are put out as the island has room
 for** after that season's departures. The rest stay in captivity, and aren't counted anywhere. A
 release on an empty island colonizes or recolonizes it, and the chart's verdict passes over an
-extinction everywhere that a release has since undone.
+extinction everywhere that a release has since undone. In a plan with releases and no founders, the
+verdict is like "No voles by season 0. The first release is in season 1." until every island has
+finished the season of that release.
 
 ## Forecasts
 
@@ -75,9 +77,12 @@ those that follow it. It needs no world, writes no file, and uses every core. Th
 | Option | Meaning | Default |
 |-|-|-|
 | `--runs N` | How many seeds to play, up to 100,000 | 100 |
-| `--floor N` | A run is lost in the first season, from season 0, that ends with fewer voles than this on all the islands together. It stays lost even if they recover or more are released | 1 |
+| `--floor N` | A run is lost in the first season that ends with fewer voles than this on all the islands together. It stays lost even if they recover or more are released | 1 |
 | `--losses` | Also plays the seeds without each island and each route, one at a time. Each is the plan with that line struck out, and an island takes its routes and releases with it. A release has no row of its own | |
 | `--format` | `text`, or `csv` for a row for each run: what it's without, its seed, the season it was lost in, and the voles and occupied islands at the last season | `text` |
+
+In a plan with releases and no founders, the floor counts from the season of the earliest release,
+that season included. Every other plan counts from season 0.
 
 LOW and HIGH are a chance's 95% Wilson score interval. The table of islands covers every season of
 every run, lost or not:
@@ -92,6 +97,10 @@ every run, lost or not:
 **A loss can seem to help by chance.** Striking out an island gives the later ones new dice, so even
 the loss of one that doesn't matter changes each seed's story. Compare the intervals, and not single
 seeds or small differences in the chance.
+
+**A loss can also seem to help because its count begins later.** It's judged as the plan with those
+lines struck out. If that takes away all the founders, or a reintroduction's earliest release, the floor
+only counts from the earliest release that's left, and every run lasts until then.
 
 To replay a run as a world, put its seed in a copy of the plan:
 
@@ -185,14 +194,14 @@ For a forecast:
 
 - With the same plan and seeds, the number of runs that lasted never rises with a later season or a
   higher floor.
-- Each seed is played once, and its run is lost in the first season whose count of voles is below the
-  floor. Of the runs that were lost soonest, the one with the lowest seed is picked.
+- Each seed is played once, and its run is lost in the first season that counts in which the voles are
+  below the floor. Of the runs that were lost soonest, the one with the lowest seed is picked.
 - A chance is rounded with halves up, lies within its interval, and only shows as 0.0% for none and
   100.0% for all. That the interval is Wilson's is only tested.
 - Once it has read the plan, it opens no file.
 
-Counting the voles, playing each loss with the same seeds and floor, and putting the numbers in the
-right places in the text and the CSV are only tested.
+Counting the voles, finding the season from which the floor counts, playing each loss with the same
+seeds and floor, and putting the numbers in the right places in the text and the CSV are only tested.
 
 The rest is only tested:
 

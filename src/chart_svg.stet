@@ -22,7 +22,7 @@ fn Strip.x(self, season: Int) -> Text {
   (F64(left) + F64((right - left) * season) / F64(@planned_seasons)).to_fixed(2)
 }
 
-pub fn draw(timelines: [Timeline], planned_seasons: Int) -> Text {
+pub fn draw(timelines: [Timeline], planned_seasons: Int, first_stocked: Int) -> Text {
   var strips = List<Html>()
   for index, island in timelines {
     strips.push(
@@ -35,7 +35,7 @@ pub fn draw(timelines: [Timeline], planned_seasons: Int) -> Text {
   picture: Html = """
     <svg xmlns="http://www.w3.org/2000/svg" width="{width}" height="{height}" viewBox="0 0 {width} {height}" font-family="sans-serif" font-size="12">
     <rect width="{width}" height="{height}" fill="white"></rect>
-    <text x="24" y="38" font-size="19" font-weight="bold">{timeline.verdict(timelines, planned_seasons)}</text>
+    <text x="24" y="38" font-size="19" font-weight="bold">{timeline.verdict(timelines, planned_seasons, first_stocked)}</text>
     {legend()}{strips}{axis.draw_axis()}</svg>
 
     """

@@ -5,7 +5,7 @@ import ./timeline { Timeline }
 const most_columns = 80
 const bars: List<Text> = ["▁", "▂", "▃", "▄", "▅", "▆", "▇", "█"]
 
-pub fn draw(timelines: [Timeline], planned_seasons: Int) -> Text {
+pub fn draw(timelines: [Timeline], planned_seasons: Int, first_stocked: Int) -> Text {
   per_column = planned_seasons.ceil_div(most_columns)
   rows: List<List<Text>> = timelines.map(island => [island.name, sparkline(island, per_column)])
   var text = unicode.format_table(rows, [])
@@ -17,7 +17,7 @@ pub fn draw(timelines: [Timeline], planned_seasons: Int) -> Text {
     if not turnings.is_empty() { text.add("{island.name}: {turnings.join(", ")}\n") }
   }
 
-  "{text}{timeline.verdict(timelines, planned_seasons)}\n"
+  "{text}{timeline.verdict(timelines, planned_seasons, first_stocked)}\n"
 }
 
 // A column shows the most voles in its seasons, unless the island died out in one of them.

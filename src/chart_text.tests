@@ -1,7 +1,7 @@
 import ./samples { timeline_of }
 
 test "each island has a row, and a list of its turnings" {
-  expect draw([timeline_of([4, 8, 1, 0, 0, 3]), timeline_of([1, 1, 2, 4, 6, 7], "Å")], 5) == """
+  expect draw([timeline_of([4, 8, 1, 0, 0, 3]), timeline_of([1, 1, 2, 4, 6, 7], "Å")], 5, 0) == """
     Holm  █▁×·▃
     Å     ▁▂▄▆▇
 
@@ -16,5 +16,5 @@ test "each island has a row, and a list of its turnings" {
 test "a long run is squeezed into 80 columns, and a short extinction still shows" {
   var populations: List<Size> = List.filled(801, 8)
   populations[20] = 0
-  expect draw([timeline_of(populations)], 800).lines()[0] == "Holm  █×" + "█".repeat(78)
+  expect draw([timeline_of(populations)], 800, 0).lines()[0] == "Holm  █×" + "█".repeat(78)
 }

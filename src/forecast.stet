@@ -26,6 +26,7 @@ pub fn play(plan: Plan, runs: Runs, floor: Floor) -> Forecast {
   claim result.outcomes.size == runs
   claim every index, run in result.outcomes {
     run.seed == plan.seed + index
+      and story.play(Plan { ..plan, seed: run.seed }) returns _
       and run.lost_in == story.play(Plan { ..plan, seed: run.seed }).lost_in(floor)
   }
 
@@ -82,6 +83,17 @@ pub proof fn lasting_never_rises(
   claim if play(plan, runs, floors.0) returns lower {
     if play(plan, runs, floors.1) returns higher {
       higher.lasted(seasons.1).part <= lower.lasted(seasons.0).part
+    }
+  }
+
+  // Run by run, a higher floor is crossed no later.
+  prove if play(plan, runs, floors.0) returns lower {
+    if play(plan, runs, floors.1) returns higher {
+      every index in 0..runs {
+        if lower.outcomes[index].lost_in is some(season) {
+          higher.outcomes[index].lost_in is some(sooner) and sooner <= season
+        }
+      }
     }
   }
 }

@@ -124,9 +124,9 @@ fn check(world: World) {
 fn chart(world: World, format: Format) {
   timelines = timeline.read_all(world)
   io.write_stdout(match format {
-    :text => chart_text.draw(timelines, world.plan.seasons)
+    :text => chart_text.draw(timelines, world.plan.seasons, world.plan.first_stocked())
     :csv => chart_csv.write(timelines)
-    :svg => chart_svg.draw(timelines, world.plan.seasons)
+    :svg => chart_svg.draw(timelines, world.plan.seasons, world.plan.first_stocked())
   })
 }
 

@@ -1064,14 +1064,14 @@ test "in a forecast, a release colonizes an island, but isn't breeding" with sce
   expect_forecast(colony_plan, "--runs 2", CommandResult { stdout })
 }
 
-test "a lost island takes its releases, which have no rows, and a lost run stays lost"
+test "a lost island takes its releases, which have no rows, and may leave a reintroduction"
     with scenarios {
   stdout = """
     without,seed,lost_in,voles,islands
     ,1,,7,2
     ,2,,7,2
-    island Holm,1,0,3,1
-    island Holm,2,0,3,1
+    island Holm,1,,3,1
+    island Holm,2,,3,1
     island Stack,1,,4,1
     island Stack,2,,4,1
 

@@ -49,6 +49,13 @@ pub fn is_name(text: Str) -> Bool {
 pub fn Plan.name(self, id: IslandId) -> Str { @sites[id].name }
 pub fn Plan.find(self, name: Str) -> IslandId? { @sites.find_where(site => site.name == name) }
 
+// Returns the season in which the islands get their first voles: that of the earliest release if
+// there are no founders, and otherwise 0. The vole can't be lost before then.
+pub fn Plan.first_stocked(self) -> Season {
+  if @sites.any(site => site.founders > 0) { return 0 }
+  @sites.filter_map(site => site.releases.keys().min()).min() else 0
+}
+
 // Returns the last season in which voles are released, which is 0 if there are only founders.
 pub fn Plan.last_release(self) -> Season {
   @sites.filter_map(site => site.releases.keys().max()).max() else 0

@@ -1,7 +1,7 @@
 // What a forecast keeps of one seed's story.
 import ./island { Island }
 import ./lockstep
-import ./plan { Plan }
+import ./plan { Plan, Season }
 
 // One island's fortunes, in one run or added up over many.
 pub data Tally {
@@ -22,7 +22,8 @@ pub data Story {
   // All the voles at the end of each season, from season 0. It stops early if there are none, and
   // no release is to come.
   voles: List<Int>,
-  occupied: Int,  // how many islands have voles at the end
+  counts_from: Season = 0,  // the first season in which the run can be lost
+  occupied: Int,            // how many islands have voles at the end
   tallies: List<Tally>,
 }
 
@@ -41,6 +42,7 @@ pub fn play(plan: Plan) -> Story {
 
   Story {
     voles,
+    counts_from: plan.first_stocked(),
     occupied: watches.count(watch => watch.is_occupied),
     tallies: watches.map(watch => watch.tally),
   }
@@ -50,17 +52,21 @@ fn count_voles(islands: [Island]) -> Int { islands.sum(island => island.resident
 
 pub fn Story.lost_in(self, floor: Int) -> Int? {
   claim if result is some(season) {
-    0 <= season < @voles.size and @voles[season] < floor and @lasts(season - 1, floor)
+    @counts_from <= season < @voles.size and @voles[season] < floor and @lasts(season - 1, floor)
   } else {
-    every voles in @voles { voles >= floor }
+    every at in @counts_from..@voles.size { @voles[at] >= floor }
   }
 
-  @voles.find_where(voles => voles < floor)
+  for season in @counts_from..@voles.size {
+    if @voles[season] < floor { return season }
+  }
+
+  none
 }
 
-// Whether no season up to this one ended with fewer voles than the floor.
+// Whether no season that counts, up to this one, ended with fewer voles than the floor.
 pub spec fn Story.lasts(self, season: Int, floor: Int) -> Bool {
-  every at, voles in @voles { at > season or voles >= floor }
+  every at, voles in @voles { at < @counts_from or at > season or voles >= floor }
 }
 
 // Keeps an island's tally as the seasons go by. A Timeline of each would take gigabytes in the

@@ -110,9 +110,13 @@ pub fn Timeline.turnings(self) -> List<Turning> {
 }
 
 // Answers the ecologist's question, as far as every island has got.
-pub fn verdict(timelines: [Timeline], planned_seasons: Int) -> Text {
+pub fn verdict(timelines: [Timeline], planned_seasons: Int, first_stocked: Int) -> Text {
   latest =
     (timelines.map(timeline => timeline.seasons.size).min() else panic("a plan has an island")) - 1
+  if latest < first_stocked {
+    return "No voles by season {latest}. The first release is in season {first_stocked}."
+  }
+
   if empty_since(timelines, latest) is some(season) {
     return "The vole died out everywhere in season {season}."
   }

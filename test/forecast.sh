@@ -73,7 +73,7 @@ grep -q '^B  *100.0%  *0  *4  *4$' out
 printf 'seed 1\nseasons 100000\nsurvival 0\nisland A 10 0\n' > plan
 seq 100000 | sed 's/.*/release A & 100000/' >> plan
 forecast --runs 2 --format csv
-grep -qx ',2,0,10,1' out
+grep -qx ',2,,10,1' out
 
 # The most islands, and each a neighbor of the first hundred.
 awk 'BEGIN {
