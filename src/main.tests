@@ -311,6 +311,23 @@ test "nor for one that does its part during the wait" with scenarios {
   })
 }
 
+test "a wait for a lock names a neighbor that isn't running too" with scenarios {
+  sites = "island A 50 20\nisland B 50 20\nisland C 50 20\nroute A B 100\nroute A C 200"
+  has_begun = each(true, false)
+  with_world("seed 1\nseasons 3\nstorms 0\n{sites}", () => {
+    main_host().run_function(() => {
+      paused = World.open_to_run("w")
+      if has_begun { save_beginning(paused, 0) }
+      expect locks.try_attend(paused, 1)
+      locks.lock_pair(paused, 1, 0)
+      a = start("A")
+      wait(5s)
+      holder = "B, which is paused or slow and has A's region locked"
+      expect a.stderr() == "A: waiting for {holder}, and for C, which isn't running\n"
+    })
+  })
+}
+
 // How far a neighbor of the hub got in its season before it was killed.
 type Stage = not_begun | begun | landed | saw_off
 
