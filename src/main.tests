@@ -331,9 +331,28 @@ test "a wait for a lock names a neighbor that isn't running too" with scenarios 
 // How far a neighbor of the hub got in its season before it was killed.
 type Stage = not_begun | begun | landed | saw_off
 
-test "an island names just those missing neighbors that have yet to land its migrants"
-    with scenarios {
-  stages = [each(Stage.all), each(Stage.all), each(Stage.all)]
+// Who has a region locked while an island waits. In a crowd, it keeps changing hands.
+type Blocker = nobody | reader | island | crowd
+
+// Keeps a region from everyone else for about two seconds, in the names of islands 0 and 1.
+fn block(region: IslandId, blocker: Blocker) {
+  main_host().run_function(() => {
+    world = World.open_to_run("w")
+    for turn in 0..7 {
+      holder = if blocker is :crowd { turn % 2 } else { 1 }
+      if blocker is :reader { expect locks.try_lock_to_read(world, region) }
+      if blocker is :island | :crowd {
+        locks.lock_pair(world, holder, region)
+        if holder != region { locks.unlock_region(world, holder) }
+      }
+
+      wait(300ms)
+      locks.unlock_region(world, region)
+    }
+  })
+}
+
+fn expect_missing_named(stages: [Stage], region: IslandId, blocker: Blocker) {
   var source = "seed 1\nseasons 1\nisland Hub 9 9"
   for id in 1..=3 { source.add("\nisland N{id} 9 9\nroute Hub N{id} 100") }
   with_world(source, () => {
@@ -348,12 +367,25 @@ test "an island names just those missing neighbors that have yet to land its mig
     })
 
     hub = start("Hub")
-    wait(2s)
+    block(region, blocker)
     for index, stage in stages {
       expect hub.stderr().contains("N{index + 1}, which isn't running")
         == (stage is :not_begun | :begun)
     }
   })
+}
+
+test "an island names just those missing neighbors that have yet to land its migrants"
+    with scenarios {
+  expect_missing_named([each(Stage.all), each(Stage.all), each(Stage.all)], 0, :nobody)
+}
+
+test "it names them whoever has its own region or its partner's locked" with scenarios {
+  expect_missing_named(
+    [each(Stage.all), each(Stage.all), :not_begun],
+    each(0, 1),
+    each(Blocker.all),
+  )
 }
 
 test "a stalled crossing is named by those it holds up, and unrelated ones go on" with scenarios {
