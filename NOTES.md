@@ -28,7 +28,8 @@ None.
   run on anyway, it tells the same story or is refused as damaged.
 - An island waits for as long as it takes. It says why after a second, and again only if the reason
   changes. For a neighbor that's running, it allows its own `--pace` on top of that second.
-- A wait also names each other neighbor that isn't running and has yet to land this season's migrants.
+- Every wait, even one for a lock, also names each other neighbor that isn't running and has yet to
+  land this season's migrants. Between two seasons, that's the season which is about to begin.
 - A wait for a lock only names a holder that has had it at every try for half a second. Otherwise it
   says that others keep the region busy.
 - A command that only reads keeps the islands out for a moment. If it's paused just then, they wait,

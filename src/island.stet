@@ -62,6 +62,9 @@ pub fn Island.belongs_in(self, plan: Plan, id: IslandId) -> Bool {
   @id == id and (@incoming + @outgoing).all(neighbor => neighbor < plan.sites.size)
 }
 
+// Returns how far the island has got, without the voles, which may take megabytes.
+pub fn Island.outline(self) -> Island { Island { ..self, residents: [], at_sea: [] } }
+
 // Returns none once the last season is over. An island never has a choice of steps, which is why
 // the scheduling of the processes can't change the story.
 pub fn Island.next_step(self, plan: Plan) -> Step? {

@@ -201,8 +201,8 @@ test "an island waits for as long as it takes, for a neighbor that's paused" wit
 test "an island says when it's a reader that holds it up" with scenarios {
   with_world(short_plan, () => {
     main_host().run_function(() => {
-      reader = World.open_to_read("w")
-      expect locks.try_lock_to_read(reader, 0)
+      reader = World.open_to_run("w")
+      expect locks.try_attend(reader, 1) and locks.try_lock_to_read(reader, 0)
       a = start("A")
       wait(2s)
       expect a.stderr()
@@ -232,6 +232,7 @@ test "islands that take turns with a region aren't blamed one by one" with scena
   with_world(() => {
     main_host().run_function(() => {
       others = World.open_to_run("w")
+      expect locks.try_attend(others, 1)
       locks.lock_pair(others, 1, 0)
       a = start("A")
       for turn in 0..16 {
@@ -392,6 +393,7 @@ test "a stalled crossing is named by those it holds up, and unrelated ones go on
   with_world("{plan_source}\nisland D 8 4\nisland E 8 4\nroute D E 100", () => {
     main_host().run_function(() => {
       world = World.open_to_run("w")
+      expect locks.try_attend(world, 1)
       locks.lock_pair(world, 2, 1)
       a = start("A")
       run_to_end(["D", "E"])

@@ -31,7 +31,7 @@ pub type Wait {
   pace: Duration,
   began: MonotonicTime,
   lockout: Lockout? = none,
-  landed: Map<IslandId, (Stamps, Bool)> = Map(),  // what `has_landed` last found of each neighbor
+  glimpses: Map<IslandId, (Stamps, Island)> = Map(),  // what `glimpse` last found of each island
   last_message: Text? = none,
 }
 
@@ -65,43 +65,62 @@ fn Wait.explain_behind(edit self, world: World, waiter: Island, now: MonotonicTi
   @lockout = none
   if now - @began < patience { return none }
 
-  // A neighbor that has landed our migrants has sent its own too, so this season can end without
-  // it.
-  missing = waiter.outgoing.filter(
-    other => not locks.is_attended(world, other) and not @has_landed(world, other, waiter)
-  )
+  missing = @missing(world, waiter)
 
   // A neighbor with the same pace may just be resting.
   if missing.is_empty() and now - @began < patience + @pace { return none }
 
   neighbor = waiter.partner()
   state = if missing.has(neighbor) { "isn't running" } else { "is paused or behind" }
-  var message = "{world.plan.name(neighbor)}, which {state}"
-  for other in missing {
-    if other != neighbor {
-      message.add(", and for {world.plan.name(other)}, which isn't running")
-    }
-  }
-
-  message
+  others = missing.filter(other => other != neighbor)
+  with_missing(world, "{world.plan.name(neighbor)}, which {state}", others)
 }
 
-// A neighbor that was killed halfway through a crossing is still on the waiter's list, so this
-// looks at its own state. That's only for a message, so it takes no lock.
-fn Wait.has_landed(edit self, world: World, neighbor: IslandId, waiter: Island) -> Bool {
-  stamps = world.stamps(neighbor)
-  if @landed.get(neighbor) is some((seen, answer)) and seen == stamps { return answer }
+fn Wait.explain_locked(edit self, world: World, region: IslandId, now: MonotonicTime) -> Text? {
+  lock = @describe_lock(world, region, now)
+  if now - @began < patience { return none }
 
-  // It may be torn by a save. If it's really damaged, the step that needs it will say so.
-  saved = world.load(neighbor) catch Unreadable(_) { return false }
-  has_landed = saved.island.has_landed(waiter)
-  @landed[neighbor] = (stamps, has_landed)
-  has_landed
+  waiter = @glimpse(world, @id) else return lock
+  with_missing(world, lock, @missing(world, waiter))
+}
+
+fn with_missing(world: World, reason: Text?, missing: [IslandId]) -> Text? {
+  var reasons: List<Text> = missing.map(id => "{world.plan.name(id)}, which isn't running")
+  if reason is some(first) { reasons.insert(0, first) }
+  if reasons.is_empty() { none } else { reasons.join(", and for ") }
+}
+
+// Returns the neighbors that aren't running, and that the waiter needs in order to end the season
+// that it's in or about to begin.
+fn Wait.missing(edit self, world: World, waiter: Island) -> List<IslandId> {
+  if waiter.next_step(world.plan) is some(:begin_season) {
+    neighbors = world.plan.neighbors(@id).map(neighbor => neighbor.id)
+    return neighbors.filter(other => not locks.is_attended(world, other))
+  }
+
+  // A neighbor that has landed our migrants has sent its own too. If it was killed halfway through
+  // that crossing, it's still on the waiter's list, so this looks at its own state.
+  waiter.outgoing.filter(other => {
+    not locks.is_attended(world, other)
+      and not (@glimpse(world, other) is some(neighbor) and neighbor.has_landed(waiter))
+  })
+}
+
+// Returns an island's outline, or none if its region is damaged or was torn by a save. No step
+// depends on it, so it takes no lock.
+fn Wait.glimpse(edit self, world: World, id: IslandId) -> Island? {
+  stamps = world.stamps(id)
+  if @glimpses.get(id) is some((seen, known)) and seen == stamps { return known }
+
+  saved = world.load(id) catch Unreadable(_) { return none }
+  outline = saved.island.outline()
+  @glimpses[id] = (stamps, outline)
+  outline
 }
 
 // Other islands lock a region for a moment whenever they look at it. So a lock only counts once it
 // has been in the way at every try for a while, and a holder once it has had it for half that long.
-fn Wait.explain_locked(edit self, world: World, region: IslandId, now: MonotonicTime) -> Text? {
+fn Wait.describe_lock(edit self, world: World, region: IslandId, now: MonotonicTime) -> Text? {
   if @lockout?.region != region { @lockout = Lockout { region, since: now, held_since: now } }
   edit lockout = @lockout else panic("it has just been set")
 

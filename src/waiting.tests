@@ -13,8 +13,8 @@ fn two_processes() -> (World, World) {
 test "a lock that's gone by the time that the island asks whose it is isn't put down to a reader" {
   (own, _) = two_processes()
   var wait = Wait(0, 0s)
-  expect wait.explain_locked(own, 1, wait.began) is none
-  expect wait.explain_locked(own, 1, wait.began + 1s)
+  expect wait.describe_lock(own, 1, wait.began) is none
+  expect wait.describe_lock(own, 1, wait.began + 1s)
     == "its turn at B's region, which others keep busy"
 }
 
@@ -37,7 +37,7 @@ test "after a second, a wait names just whoever has had the lock for the last ha
     }
 
     for _ in 0..tries {
-      said = wait.explain_locked(own, 1, wait.began + 250ms * seen.size)
+      said = wait.describe_lock(own, 1, wait.began + 250ms * seen.size)
       seen.push(rival)
       if seen.size < 5 {
         expect said is none
