@@ -389,6 +389,29 @@ test "it names them whoever has its own region or its partner's locked" with sce
   )
 }
 
+test "a missing neighbor is named once, whoever comes and goes in its region" with scenarios {
+  blockers = [each(Blocker.all), each(Blocker.all), Blocker.nobody]
+  with_world(() => {
+    c = start("C")
+    for blocker in blockers { block(1, blocker) }
+    expect c.stderr() == "C: waiting for B, which isn't running\n"
+  })
+}
+
+test "a neighbor that's behind is named once, whichever region a crowd keeps busy" with scenarios {
+  (region, is_running) = (each(1, 2), each(true, false))
+  with_world(() => {
+    main_host().run_function(() => {
+      paused = World.open_to_run("w")
+      if is_running { expect locks.try_attend(paused, 1) }
+      c = start("C")
+      for blocker in [Blocker.nobody, :crowd, :nobody] { block(region, blocker) }
+      state = if is_running { "is paused or behind" } else { "isn't running" }
+      expect c.stderr() == "C: waiting for B, which {state}\n"
+    })
+  })
+}
+
 test "a stalled crossing is named by those it holds up, and unrelated ones go on" with scenarios {
   with_world("{plan_source}\nisland D 8 4\nisland E 8 4\nroute D E 100", () => {
     main_host().run_function(() => {
