@@ -31,7 +31,9 @@ None.
 - Every wait, even one for a lock, also names each other neighbor that isn't running and has yet to
   land this season's migrants. Between two seasons, that's the season which is about to begin.
 - A wait for a lock only names a holder that has had it at every try for half a second. Otherwise it
-  says that others keep the region busy.
+  says that others keep the region busy, unless the neighbor that it needs next isn't running or has
+  been found behind. Then it names that neighbor, as if there were no lock.
+- A wait for the region of a missing neighbor names the neighbor and no holder, until it's started.
 - A command that only reads keeps the islands out for a moment. If it's paused just then, they wait,
   and say that it's a reader.
 - A second process for an island that's running tries for a second, and then exits with 1.

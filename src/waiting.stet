@@ -25,12 +25,17 @@ type Lockout {
   held_since: MonotonicTime,
 }
 
+fn Lockout.culprit(self, now: MonotonicTime) -> Holder? {
+  if now - @since >= patience and now - @held_since >= patience / 2 { @holder } else { none }
+}
+
 // The time that an island spends between two steps.
 pub type Wait {
   id: IslandId,
   pace: Duration,
   began: MonotonicTime,
   lockout: Lockout? = none,
+  found_partner_behind: Bool = false,
   glimpses: Map<IslandId, (Stamps, Island)> = Map(),  // what `glimpse` last found of each island
   last_message: Text? = none,
 }
@@ -42,7 +47,10 @@ pub fn Wait.new(id: IslandId, pace: Duration) -> Wait {
 pub fn Wait.pause(edit self, world: World, holdup: Holdup) {
   now = Clock.monotonic()
   reason = match holdup {
-    :behind(waiter) => @explain_behind(world, waiter, now)
+    :behind(waiter) => {
+      (@lockout, @found_partner_behind) = (none, true)
+      @explain_behind(world, waiter, now)
+    }
     :locked(region) => @explain_locked(world, region, now)
   }
 
@@ -62,7 +70,6 @@ pub fn Wait.end(self, world: World) {
 // Where the routes form a ring, the neighbor may be running and only be behind because of another
 // neighbor that's missing. So this names those too.
 fn Wait.explain_behind(edit self, world: World, waiter: Island, now: MonotonicTime) -> Text? {
-  @lockout = none
   if now - @began < patience { return none }
 
   missing = @missing(world, waiter)
@@ -81,7 +88,17 @@ fn Wait.explain_locked(edit self, world: World, region: IslandId, now: Monotonic
   if now - @began < patience { return none }
 
   waiter = @glimpse(world, @id) else return lock
-  with_missing(world, lock, @missing(world, waiter))
+  missing = @missing(world, waiter)
+
+  // Islands that wait for the same neighbor crowd its region, but the crowd isn't why they wait. A
+  // holder that's stuck is worth naming, unless the region's own island has yet to be started.
+  awaits_partner = @found_partner_behind or missing.has(waiter.partner())
+  is_stuck = @lockout is some(lockout) and lockout.culprit(now) is not none
+  if missing.has(region) or (awaits_partner and not is_stuck) {
+    return @explain_behind(world, waiter, now)
+  }
+
+  with_missing(world, lock, missing)
 }
 
 fn with_missing(world: World, reason: Text?, missing: [IslandId]) -> Text? {
@@ -132,7 +149,7 @@ fn Wait.describe_lock(edit self, world: World, region: IslandId, now: MonotonicT
   if now - lockout.since < patience { return none }
 
   place = "{world.plan.name(region)}'s region"
-  if latest is some(holder) and now - lockout.held_since >= patience / 2 {
+  if lockout.culprit(now) is some(holder) {
     name = if holder is :island(id) { world.plan.name(id) } else { "a reader" }
     "{name}, which is paused or slow and has {place} locked"
   } else {
