@@ -147,3 +147,49 @@ test "a reader asks the islands to stop while it reads, and then lets them go on
     == world.regions.map(region => region.start)
   expect locks.lock_pair(world, 0, 1) succeeds
 }
+
+// Plays a run back over and over, with a save before each read, until the islands have made
+// `saves_left` or the reader locks them out.
+type Treadmill {
+  run: List<Instant>,
+  saves_left: Int,
+  now: Size = 0,
+  locked: Set<Int> = Set(),
+  reads: Int = 0,
+  reads_under_lock: Int = 0,
+}
+
+Treadmill is Disk {
+  fn read_at(edit self, _file: OpenFile, at: Int, edit into: [u8]) -> Disk.read_at {
+    @reads += 1
+    if @locked.size > 0 { @reads_under_lock += 1 }
+    if @locked.size < 2 and @saves_left > 0 {
+      @saves_left -= 1
+      @now = (@now + 1) % @run.size
+    }
+
+    for index in 0..into.size { into[index] = @run[@now].file[at + index] }
+    :ok(into.size)
+  }
+
+  fn lock(edit self, _file: OpenFile, at: Int, _count: Int, mode: system.Lock) -> Disk.lock {
+    if mode is :unlock { _ = @locked.swap_remove(at) } else { @locked.add(at) }
+    :done
+  }
+
+  forward open, open_like, open_to_change, open_above, save_target, draft, draft_in_turn, draft_like
+  forward create_to_replace, publish, copy_range, read_at_yielding, write_at, sync, sync_yielding
+  forward resize, reserve, truncate_and_reopen, size, stat_file, is_locked, sync_parent
+  forward unlink, keep_open, free_space, close, real_path
+}
+
+test "however busy the islands are, a reader is prompt and leaves them free most of the time" (
+  saves: u8,
+) {
+  var disk = Treadmill { run: record_a_run(), saves_left: each(Int(saves), Int.max_value()) }
+  (reader, began) = (World.open_to_read("w"), Clock.monotonic())
+  _ = with Disk = edit disk { Snapshot.read(reader) }
+  expect Clock.monotonic() - began < 500ms
+  expect disk.reads_under_lock <= disk.reads / 10
+  expect disk.locked.size == 0
+}
