@@ -34,8 +34,9 @@ None.
   says that others keep the region busy, unless the neighbor that it needs next isn't running or has
   been found behind. Then it names that neighbor, as if there were no lock.
 - A wait for the region of a missing neighbor names the neighbor and no holder, until it's started.
-- A command that only reads keeps the islands out for a moment. If it's paused just then, they wait,
-  and say that it's a reader.
+- A command that only reads takes no lock, unless it finds no lull between saves for a quarter of a
+  second. Then it keeps the islands out while it copies their states. If it's paused just then, they
+  wait, and say that it's a reader.
 - A second process for an island that's running tries for a second, and then exits with 1.
 - A chart shows only the seasons that an island has finished. Its verdict stops at the slowest island.
 - If no vole is left by then, the verdict gives the season since which there has been none, even if a

@@ -6,7 +6,7 @@ import ./island { Island, in_water }
 import ./locks
 import ./plan { IslandId, Plan }
 import ./waiting
-import ./world { Saved, Stamps, Unreadable, World }
+import ./world { Saved, Slots, Stamps, World }
 
 pub data Snapshot { regions: List<Saved> }
 
@@ -21,19 +21,35 @@ spec fn Snapshot.is_in_step(self, plan: Plan) -> Bool {
   }
 }
 
-// It's the unchanged stamps that show a reading to be whole. The locks only make sure that running
-// islands come to a stop, so that there is such a reading.
+// How long a reader tries to get by without locks. However often it's run, the islands then have at
+// least this long to themselves for each time that it stops them.
+const forbearance = 250ms
+
 pub fn Snapshot.read(world: World) -> Snapshot {
   // Whatever is in the file, each two neighbors in a reading are as a run could have left them.
   claim if succeeds { result.is_in_step(world.plan) }
 
-  count = world.plan.sites.size
+  var regions = List<Saved>()
+  for slots in take read_at_one_moment(world) { regions.push(world.decode(regions.size, slots)) }
+  snapshot = Snapshot { regions }
+  if snapshot.find_straggler(world.plan) is some(id) { fail world.damaged(id) }
+  snapshot
+}
+
+// It's the unchanged stamps that show a reading to be whole. The locks only make sure that running
+// islands come to a stop, so that there is such a reading.
+fn read_at_one_moment(world: World) -> List<Slots> {
+  (count, began) = (world.plan.sites.size, Clock.monotonic())
+  while Clock.monotonic() - began < forbearance {
+    if try_read(world) is some(reading) { return reading }
+    waiting.sleep(1ms)
+  }
+
   loop {
     for id in 0..count { _ = locks.try_lock_to_read(world, id) }
-    if try_read(world) is some(snapshot) {
+    if try_read(world) is some(reading) {
       for id in 0..count { locks.unlock_region(world, id) }
-      if snapshot.find_straggler(world.plan) is some(id) { fail world.damaged(id) }
-      return snapshot
+      return reading
     }
 
     waiting.sleep(1ms)
@@ -41,29 +57,21 @@ pub fn Snapshot.read(world: World) -> Snapshot {
 }
 
 // Returns none if an island was saved during the reading.
-fn try_read(world: World) -> Snapshot? {
-  // A reading is only accepted if the stamps were the same before its first load and after its
+fn try_read(world: World) -> List<Slots>? {
+  // A reading is only accepted if the stamps were the same before its first read and after its
   // last.
-  claim before World.load(_, _) { stamps returned _ }
+  claim before World.read_slots(_, _) { stamps returned _ }
   claim if succeeds and result is not none {
-    after World.load(_, _) returned _ { stamps returned _ } and every stamps(_) returned first {
-      every stamps(_) returned second { first == second }
-    }
+    after World.read_slots(_, _) returned _ { stamps returned _ }
+      and every stamps(_) returned first {
+        every stamps(_) returned second { first == second }
+      }
   }
 
   before = stamps(world)
-  var regions = List<Saved>()
-  for id in 0..world.plan.sites.size {
-    saved = world.load(id) catch Unreadable(damage) {
-      // An island that overwrites each slot just as it's being read makes both look torn.
-      if stamps(world) == before { fail damage }
-      return none
-    }
-
-    regions.push(saved)
-  }
-
-  if stamps(world) == before { Snapshot { regions } } else { none }
+  var reading = List<Slots>()
+  for id in 0..world.plan.sites.size { reading.push(world.read_slots(id)) }
+  if stamps(world) == before { reading } else { none }
 }
 
 // Returns an island that's further behind a neighbor than any run leaves it. Its latest slot has

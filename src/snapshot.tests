@@ -3,6 +3,7 @@ import ./audit { Audit }
 import ./history
 import ./island { Island }
 import ./plan_text
+import ./world { Unreadable }
 
 with Fs, Disk, FileInfo, FileControl = FakeDisk.new()
 
@@ -139,15 +140,6 @@ test "a file that has been cut short is never taken for a world" {
   }
 }
 
-test "a reader asks the islands to stop while it reads, and then lets them go on" {
-  world = two_islands()
-  reader = World.open_to_read("w")
-  _ = Snapshot.read(reader)
-  expect Disk.lock.calls.filter(call => call.args.mode is :shared).map(call => call.args.at)
-    == world.regions.map(region => region.start)
-  expect locks.lock_pair(world, 0, 1) succeeds
-}
-
 // Plays a run back over and over, with a save before each read, until the islands have made
 // `saves_left` or the reader locks them out.
 type Treadmill {
@@ -155,6 +147,7 @@ type Treadmill {
   saves_left: Int,
   now: Size = 0,
   locked: Set<Int> = Set(),
+  shared_locks: List<Int> = [],  // where each that was ever taken began
   reads: Int = 0,
   reads_under_lock: Int = 0,
 }
@@ -174,6 +167,7 @@ Treadmill is Disk {
 
   fn lock(edit self, _file: OpenFile, at: Int, _count: Int, mode: system.Lock) -> Disk.lock {
     if mode is :unlock { _ = @locked.swap_remove(at) } else { @locked.add(at) }
+    if mode is :shared { @shared_locks.push(at) }
     :done
   }
 
@@ -191,5 +185,13 @@ test "however busy the islands are, a reader is prompt and leaves them free most
   _ = with Disk = edit disk { Snapshot.read(reader) }
   expect Clock.monotonic() - began < 500ms
   expect disk.reads_under_lock <= disk.reads / 10
+  expect disk.locked.size == 0
+}
+
+test "a reader that finds no lull asks the islands to stop, and then lets them go on" {
+  var disk = Treadmill { run: record_a_run(), saves_left: Int.max_value() }
+  reader = World.open_to_read("w")
+  _ = with Disk = edit disk { Snapshot.read(reader) }
+  expect disk.shared_locks == reader.regions.map(region => region.start)
   expect disk.locked.size == 0
 }

@@ -109,12 +109,26 @@ pub fn World.confirm(self) {
 
 pub fn World.damaged(self, id: IslandId) -> Unreadable { :damaged(@plan.name(id)) }
 
-// Returns the newer of an island's two slots, or the other if that one's write was cut short.
-pub fn World.load(self, id: IslandId) -> Saved {
+pub fn World.load(self, id: IslandId) -> Saved { @decode(id, @read_slots(id)) }
+
+// The bytes in an island's slots, apart from any whose write was cut short.
+pub type Slots { payloads: List<List<u8>> }
+
+pub fn World.read_slots(self, id: IslandId) -> Slots {
   region = @regions[id]
-  var newest: Saved? = none
+  var payloads = List<List<u8>>()
   for index in 0..2 {
     payload = frame.read(@file, region.slot(index), region.slot(index + 1)) else continue
+    payloads.push(payload)
+  }
+
+  Slots { payloads }
+}
+
+// Returns the newest state in the slots. This takes far longer than reading them.
+pub fn World.decode(self, id: IslandId, slots: Slots) -> Saved {
+  var newest: Saved? = none
+  for payload in slots.payloads {
     saved = bytes.try_decode<Saved>(payload) else fail @damaged(id)
     if not saved.island.belongs_in(@plan, id) { fail @damaged(id) }
     if newest is some(other) and other.revision > saved.revision { continue }
