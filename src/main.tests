@@ -792,6 +792,61 @@ test "whatever an island is doing when it loses its world, it stops and writes n
   })
 }
 
+// Before this file operation, an island has yet to read its plan, and would just run the copy.
+const after_opening = 7
+
+// Pauses a command before one of its file operations, copies the world "x" over "w", and lets it go
+// on for a while. Also returns whether it got as far as that operation.
+fn copy_during(command: Str, operation: Int) -> (HostProcess, Bool) {
+  other = read_file_bytes("x") else panic("the other world has been made")
+  (process, copied) = sim.pause_at_file_operation(
+    operation,
+    1m,
+    () => {
+      started = start_command(command)
+      if started.wait_for_exit(100ms) is none { started.signal(:kill) }
+      started
+    },
+    _ => write_file("w", other),
+  )
+  (process, copied is not none)
+}
+
+fn expect_readers_to_see_copy_or_refuse() {
+  for command in readers {
+    result = run_command(command)
+    expect (result.exit_code == 1 and result.stdout == "")
+      or result == run_command(command.replace(" w", " x"))
+  }
+}
+
+// Expects each command to treat "w" as it does the untouched "x", or to refuse it.
+fn expect_runs_to_see_copy_or_refuse(names: [Str]) {
+  untouched = names.map(name => start_command("run x {name}"))
+  for index, process in names.map(name => start(name)) {
+    expect untouched[index].wait_for_exit(1m) == 0
+    if process.wait_for_exit(1m) == 1 { continue }
+    expect process.exit_code() == 0 and process.stdout() == untouched[index].stdout()
+  }
+
+  expect_readers_to_see_copy_or_refuse()
+}
+
+test "a world that's copied over a paused island tells its own story, or is refused"
+    with scenarios {
+  source = "seed 1\nseasons 2\nstorms 0\nisland A 200 100"
+  operation = each(after_opening..=60)
+  with_world(source, () => {
+    write_file("other", source.replace("seed 1", "seed 2"))
+    expect run_command("new other x") == CommandResult {}
+    (_, was_copied) = copy_during("run w A", operation)
+    if not was_copied { return }
+    expect operation < 60  // So none is left out.
+    expect_readers_to_see_copy_or_refuse()
+    expect_runs_to_see_copy_or_refuse(["A"])
+  })
+}
+
 // It has enough voles that a change of one point in any rate shows, and A has a storm in season 12.
 const pinned_plan = """
   seed 8
