@@ -847,6 +847,74 @@ test "a world that's copied over a paused island tells its own story, or is refu
   })
 }
 
+type Kinship = same_plan | other_seed | other_layout
+
+fn make_other_world(source: Str, kinship: Kinship, finishing: [Str]) {
+  write_file("other", match kinship {
+    :same_plan => "{source}"
+    :other_seed => source.replace("seed 3", "seed 4")
+    :other_layout => source.replace("island A 12 10", "island A 80 70")
+  })
+
+  expect run_command("new other x") == CommandResult {}
+  for process in finishing.map(name => start_command("run x {name}")) {
+    expect process.wait_for_exit(1m) == 0
+  }
+}
+
+// Unless it's refused, "w" is in its true story, and no island is further back than in "x".
+fn expect_copy_or_further_on() {
+  main_host().run_function(() => {
+    (world, untouched) = (World.open_to_read("w"), World.open_to_read("x"))
+    snapshot = Snapshot.read(world) catch Unreadable(_) { return }
+    for id, saved in snapshot.regions {
+      (island, story) = (saved.island, model.story(untouched.plan))
+      expect saved.revision >= untouched.load(id).revision
+      expect island.residents
+        == story[island.season][id].residents.first_items(island.residents.size)
+    }
+  })
+}
+
+test "so does any world, at any point in a crossing, and no island is left waiting" with scenarios {
+  set_time_limit(120s)
+  (kinship, is_finished, operation) =
+    (each(Kinship.all), each(false, true), each(after_opening..=50))
+  source = plan_source.replace("seasons 6", "seasons 1")
+  names: List<Str> = ["A", "B", "C"]
+  with_world(source, () => {
+    make_other_world(source, kinship, names.filter(_ => is_finished))
+    main_host().run_function(() => save_beginning(World.open_to_run("w"), 1))
+    expect copy_during("run w A", operation).1
+
+    // The crossing is over by then, so none of its operations is left out.
+    if operation == 50 and kinship is not :same_plan {
+      expect read_file_bytes("w") == read_file_bytes("x")
+    }
+
+    if kinship is :same_plan {
+      expect_copy_or_further_on()
+    } else {
+      expect_readers_to_see_copy_or_refuse()
+    }
+
+    expect_runs_to_see_copy_or_refuse(names)
+  })
+}
+
+test "a reader whose world is replaced answers for one of the two, or refuses" with scenarios {
+  set_time_limit(120s)
+  (command, operation) = (each("voles w", "chart w --format csv"), each(1..=60))
+  with_world(short_plan, () => {
+    run_to_end(["A", "B"])
+    make_other_world(short_plan.replace("B", "Z"), :other_seed, ["A", "Z"])
+    answers = [run_command(command).stdout, run_command(command.replace(" w", " x")).stdout]
+    (reader, was_copied) = copy_during(command, operation)
+    expect operation < 60 or not was_copied
+    expect reader.exit_code() == 1 or (reader.exit_code() == 0 and answers.has(reader.stdout()))
+  })
+}
+
 // It has enough voles that a change of one point in any rate shows, and A has a storm in season 12.
 const pinned_plan = """
   seed 8

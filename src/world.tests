@@ -48,6 +48,22 @@ test "a region with no whole slot is reported" {
   expect world.load(1) fails Unreadable(e) and e == :damaged("B")
 }
 
+// With these rooms, the stray state begins before, at and after the start of the copy's latest.
+test "another world's save is never taken for a torn one, wherever it falls" {
+  room = 50 * each(14..26)
+  create("w", plan_text.parse("seed 1\nseasons 1\nisland A 1000 1000"))
+  create("x", plan_text.parse("seed 1\nseasons 1\nisland B {room} {room}"))
+  latest = World.open_to_run("x").begin_season(0)
+
+  stale = World.open_to_run("w")
+  saved = stale.load(0)
+  Fs.write_file("w", io.read("x"))
+  stale.save(saved, saved.island, none)
+  found = World.open_to_read("w").load(0) catch Unreadable(_) { return }
+  expect (found.island.season, found.island.numbered) == (latest.season, latest.numbered)
+  expect found.island == latest
+}
+
 test "a world is never overwritten, and another file isn't taken for one" {
   world = new_world()
   expect create("w", world.plan) fails io.Error { reason: :exists, .. }
