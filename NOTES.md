@@ -8,16 +8,16 @@ None.
 2. No vole appears or vanishes without a record of its birth or its death, and no two share a number.
    A release counts as a birth.
 3. Islands never deadlock, and a crossing holds up no crossing between two other islands.
-4. An island that must wait for a missing neighbor says which one.
+4. An island that needs a neighbor that isn't running names it, whoever holds the locks.
 5. The same seed tells the same story, however the processes are scheduled, paused or killed.
 6. An island never holds more voles than it has room for.
 7. Each run of a forecast, with or without a loss, tells exactly the story that the islands' own
    processes tell for that plan and seed.
 8. With the same plan and seeds, the number of runs that lasted never rises with a later season or a
    higher floor.
-9. A plan with no release tells the same story as it did before there were releases, and a world that
-   was made then still opens and runs on.
+9. Every seed tells the same story as it did in earlier builds, and their worlds still open and run on.
 10. A release changes nothing in any earlier season.
+11. No command passes off another world's voles as this one's.
 
 ## Other rules
 - A migrant that finds no room dies, and is recorded as turned away. It doesn't swim home.
@@ -53,8 +53,9 @@ None.
 - An island stops at its next turn if its file has been removed, cut short, or overwritten by a world
   with another plan. Renaming the file does no harm.
 - `new` fails if the worst case for the plan is larger than the file system allows a file to be.
-- A build from before releases refuses a world that's made now. It can't read the history of an older
-  world either, once this build has run it on.
+- An island stops waiting, and refuses the world too, if its neighbor is missing and could never go on
+  because of damage.
+- An earlier build refuses a world that's made now, and an older one once this build has run it on.
 - The world file needs a local file system. Locks and caches on a network's aren't supported.
 - A forecast whose seeds would pass 9,223,372,036,854,775,807 exits with 1, and prints nothing.
 - A forecast gives the chance of lasting to each quarter of the seasons, rounded up, without repeats.

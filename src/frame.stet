@@ -23,3 +23,8 @@ pub fn read(file: io.File, at: Int, end: Int) -> List<u8>? {
 
 // Returns bytes that change whenever another frame is written at this offset.
 pub fn stamp(file: io.File, at: Int) -> List<u8>? { file.read_exact(at, header_size) }
+
+// Whether no frame has been begun at this offset.
+pub fn is_blank(file: io.File, at: Int) -> Bool {
+  stamp(file, at) is some(header) and header.all(byte => byte == 0)
+}

@@ -935,8 +935,8 @@ test "a file with this signature always has the same layout, and a seed the same
     with scenarios {
   with_world(pinned_plan, () => {
     fresh = read_file_bytes("w") else panic("the world has been made")
-    expect fresh.starts_with("islands 2\n") and fresh.size == 5_020_676
-    expect digest(fresh) == "88ad738866317f4f4b0df265c12da5f24a3265961bf35bbd6ddd7b939d1c8dce"
+    expect fresh.starts_with("islands 3\n") and fresh.size == 5_020_676
+    expect digest(fresh) == "ec3f8753f4c02fa8fc698e517469adf8ff98dea89f3b27572e9ebb421623c12e"
 
     run_to_end(["A", "B", "C"])
     expect run_command("chart w --format csv").stdout

@@ -4,6 +4,7 @@ import ./island { Chapter, Island }
 import ./locks { Busy }
 import ./moves
 import ./plan { IslandId }
+import ./snapshot { Snapshot }
 import ./waiting { Holdup, Wait }
 import ./world { Saved, World }
 
@@ -36,7 +37,11 @@ pub fn run(world: World, id: IslandId, options: Options) {
         if last_chapter is some(chapter) { end_season(name, chapter, options) }
         (partner, wait) = (next_partner, Wait(id, options.pace))
       }
-      :held_up(holdup) => wait.pause(world, holdup)
+      :held_up(holdup) => {
+        // A reading fails if the damage is real, which ends a wait that nothing else could.
+        if wait.suspects_damage(world, holdup) { _ = Snapshot.read(world) }
+        wait.pause(world, holdup)
+      }
       :finished(population) => {
         wait.end(world)
         world.sync()

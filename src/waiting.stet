@@ -67,6 +67,23 @@ pub fn Wait.end(self, world: World) {
   if @last_message is not none { io.print_error("{world.plan.name(@id)}: no longer waiting") }
 }
 
+// Whether the island's partner seems to be missing because it would refuse the world, or would wait
+// for an island that's missing for that reason. Running islands can make this wrong.
+pub fn Wait.suspects_damage(edit self, world: World, holdup: Holdup) -> Bool {
+  :behind(waiter) = holdup else return false
+  if Clock.monotonic() - @began < patience { return false }
+
+  var id = waiter.partner()
+  while not locks.is_attended(world, id) {
+    absent = @glimpse(world, id) else return true
+    partner = @glimpse(world, absent.partner()) else return true
+    if not absent.must_wait_for(partner) { return not absent.keeps_up_with(partner) }
+    id = partner.id
+  }
+
+  false
+}
+
 // Where the routes form a ring, the neighbor may be running and only be behind because of another
 // neighbor that's missing. So this names those too.
 fn Wait.explain_behind(edit self, world: World, waiter: Island, now: MonotonicTime) -> Text? {

@@ -7,21 +7,32 @@ import ./island { Chapter, Island }
 import ./layout { Region }
 import ./moves
 import ./plan { IslandId, Plan }
+import ./seal { Seal }
 
-const signature = "islands 2\n"
+const signature = "islands 3\n"
 
-// A world from before there were releases reads as one that has none.
-const first_signature = "islands 1\n"
+// Worlds from before there were seals. The first is from before releases too, and reads as one that
+// has none.
+const older_signatures: List<Text> = ["islands 1\n", "islands 2\n"]
+
+const stamp_size = signature.size + frame.header_size
 
 pub type World {
   pub readonly file: io.File,
   pub readonly plan: Plan,
   pub readonly regions: List<Region>,
-  plan_stamp: List<u8>,
+  stamp: List<u8>,  // the signature, and the plan's size and checksum
+  seal: Seal,
 }
 
 // What a slot holds. Only the first `journal_size` bytes of the journal count.
-pub data Saved { revision: Size, journal_size: Size, island: Island }
+pub data Saved {
+  revision: Size,
+  journal_size: Size,
+  island: Island,
+  token: Int = 0,  // drawn at random for each save, and no part of the story
+  previous_token: Int = 0,
+}
 
 pub Saved is Bytes { is_saved = true }
 
@@ -45,13 +56,13 @@ pub fn SyncFailed.explain(self) -> Text {
 
 // Creates the file, and fails if the name is taken.
 pub fn create(path: Path, plan: Plan) {
-  framed = frame.wrap(bytes.encode(plan))
-  header = concat([signature, framed])
+  header = concat([signature, frame.wrap(bytes.encode(plan))])
   world = World {
     file: io.create_new(path, none),
     plan,
     regions: layout.regions(plan, header.size),
-    plan_stamp: framed[..frame.header_size],
+    stamp: header[..stamp_size],
+    seal: Seal(header),
   }
 
   world.fill(header) catch e {
@@ -84,14 +95,17 @@ fn World.fill(self, header: [u8]) {
 }
 
 pub fn World.of(take file: io.File) -> World {
-  found = file.read_exact(0, signature.size)
-  if found != signature.bytes and found != first_signature.bytes { fail Unreadable.not_a_world }
-  plan_stamp = frame.stamp(file, signature.size) else fail Unreadable.not_a_world
+  stamp = file.read_exact(0, stamp_size) else fail Unreadable.not_a_world
+  if not stamp.starts_with(signature)
+      and not older_signatures.any(older => stamp.starts_with(older)) {
+    fail Unreadable.not_a_world
+  }
+
   payload = frame.read(file, signature.size, file.size()) else fail Unreadable.not_a_world
   plan = bytes.try_decode<Plan>(payload) else fail Unreadable.not_a_world
-  regions = layout.regions(plan, signature.size + frame.header_size + payload.size)
+  regions = layout.regions(plan, stamp_size + payload.size)
   if file.size() < layout.file_size(regions) { fail Unreadable.not_a_world }
-  World { file, plan, regions, plan_stamp }
+  World { file, plan, regions, stamp, seal: Seal(concat([stamp, payload])) }
 }
 
 pub fn World.open_to_read(path: Path) -> World { World.of(io.open(path)) }
@@ -101,13 +115,28 @@ pub fn World.open_to_run(path: Path) -> World { World.of(io.open_to_write(path, 
 pub fn World.confirm(self) {
   metadata = file_details.metadata_of(@file)
   if metadata.links == 0 { fail @file.error(:missing) }
-  if metadata.size < layout.file_size(@regions)
-      or frame.stamp(@file, signature.size) != @plan_stamp {
-    fail Unreadable.overwritten
-  }
+  if metadata.size < layout.file_size(@regions) or @is_overwritten() { fail Unreadable.overwritten }
 }
 
-pub fn World.damaged(self, id: IslandId) -> Unreadable { :damaged(@plan.name(id)) }
+fn World.is_overwritten(self) -> Bool { @file.read_exact(0, stamp_size) != @stamp }
+
+// Says why a region made no sense. It may be a sound part of a world that has taken this one's
+// place.
+pub fn World.damaged(self, id: IslandId) -> Unreadable {
+  if @is_overwritten() { :overwritten } else { :damaged(@plan.name(id)) }
+}
+
+// Returns the state or the chapter in a frame's payload, and fails unless it's this world's.
+fn World.unseal(self, id: IslandId, payload: [u8]) -> [u8] {
+  if @seal.open(payload) is some(contents) { return contents }
+
+  // What an older build wrote has no seal, so it counts if the header is still this world's.
+  if @stamp.starts_with(signature) or seal.is_sealed(payload) or @is_overwritten() {
+    fail @damaged(id)
+  }
+
+  payload
+}
 
 pub fn World.load(self, id: IslandId) -> Saved { @decode(id, @read_slots(id)) }
 
@@ -118,24 +147,41 @@ pub fn World.read_slots(self, id: IslandId) -> Slots {
   region = @regions[id]
   var payloads = List<List<u8>>()
   for index in 0..2 {
-    payload = frame.read(@file, region.slot(index), region.slot(index + 1)) else continue
-    payloads.push(payload)
+    if frame.read(@file, region.slot(index), region.slot(index + 1)) is some(payload) {
+      payloads.push(payload)
+    } else if not frame.is_blank(@file, region.slot(index)) and @has_stray_write(region) {
+      // It may have hit the latest state, so the other can't stand in for it.
+      return Slots { payloads: [] }
+    }
   }
 
   Slots { payloads }
 }
 
+// Whether another world's island has written in these slots. A write that has left one of them
+// whole begins or ends in them, so one of its seals is in them or just outside.
+fn World.has_stray_write(self, region: Region) -> Bool {
+  margin = frame.header_size + seal.size
+  @file.read_exact(region.start - margin, 2 * (region.slot_size + margin)) is some(slots)
+    and @seal.finds_another(slots)
+}
+
 // Returns the newest state in the slots. This takes far longer than reading them.
 pub fn World.decode(self, id: IslandId, slots: Slots) -> Saved {
-  var newest: Saved? = none
+  var states = List<Saved>()
   for payload in slots.payloads {
-    saved = bytes.try_decode<Saved>(payload) else fail @damaged(id)
+    saved = bytes.try_decode<Saved>(@unseal(id, payload)) else fail @damaged(id)
     if not saved.island.belongs_in(@plan, id) { fail @damaged(id) }
-    if newest is some(other) and other.revision > saved.revision { continue }
-    newest = saved
+    states.push(saved)
   }
 
-  newest else fail @damaged(id)
+  states.sort_by(state => state.revision)
+  newest = states.pop() else fail @damaged(id)
+
+  // Another copy of this world has the same seal. If one of its states has replaced the latest, the
+  // two no longer follow each other.
+  if states.any(older => older.token != newest.previous_token) { fail @damaged(id) }
+  newest
 }
 
 pub type Stamps = List<List<u8>?>
@@ -150,7 +196,7 @@ pub fn World.read_chapter(self, id: IslandId, edit position: Size, journal_size:
   start = @regions[id].journal_start
   payload = frame.read(@file, start + position, start + journal_size) else fail @damaged(id)
   position += frame.header_size + payload.size
-  bytes.try_decode<Chapter>(payload) else fail @damaged(id)
+  bytes.try_decode<Chapter>(@unseal(id, payload)) else fail @damaged(id)
 }
 
 // Replaces `previous` with the island's next state, and adds the step's chapter if it has one. All
@@ -179,7 +225,13 @@ pub fn World.save(self, previous: Saved, island: Island, chapter: Chapter?) {
   // The sync comes before the write, because whoever wrote the states that this one builds on may
   // have been killed just afterward. A power cut mustn't keep this state and lose those.
   @sync()
-  @write_slot(Saved { revision: previous.revision + 1, journal_size, island })
+  @write_slot(Saved {
+    revision: previous.revision + 1,
+    journal_size,
+    island,
+    token: Random.below(Int.max_value()),
+    previous_token: previous.token,
+  })
 }
 
 pub fn World.sync(self) {
@@ -197,7 +249,7 @@ fn World.write_slot(self, saved: Saved) {
   }
 
   region = @regions[saved.island.id]
-  framed = frame.wrap(bytes.encode(saved))
+  framed = @seal.wrap(bytes.encode(saved))
   if framed.size > region.slot_size { panic("a slot has room for any state") }
   @file.write_at(region.slot(saved.revision % 2), framed)
 }
@@ -210,7 +262,7 @@ fn World.write_chapter(self, id: IslandId, journal_size: Size, chapter: Chapter)
   }
 
   region = @regions[id]
-  framed = frame.wrap(bytes.encode(chapter))
+  framed = @seal.wrap(bytes.encode(chapter))
   at = region.journal_start + journal_size
   if framed.size > region.name_tags - at { panic("a journal has room for every chapter") }
   @file.write_at(at, framed)

@@ -34,7 +34,7 @@ test "a slot that was cut short at any byte leaves the earlier state" {
   world = new_world()
   before = world.load(0)
   _ = world.begin_season(0)
-  size = frame.wrap(bytes.encode(world.load(0))).size
+  size = world.seal.wrap(bytes.encode(world.load(0))).size
   for kept in reverse 0..size {
     at = world.regions[0].slot(1) + kept
     world.file.write_at(at, [~Fs.files["w"][at]])
@@ -130,7 +130,8 @@ fn largest_state(id: IslandId, count: Int, neighbors: Int) -> Saved {
   }
 
   island = bytes.try_decode<Island>(bytes.encode(fields)) else panic("the fields are an Island's")
-  Saved { revision: 1 << 56, journal_size: 1 << 56, island }
+  token = Int.max_value()
+  Saved { revision: 1 << 56, journal_size: 1 << 56, island, token, previous_token: token }
 }
 
 test "the largest values fit the sizes that the layout allows for them" {
@@ -141,11 +142,11 @@ test "the largest values fit the sizes that the layout allows for them" {
     :landing(999, Landing { settled: voles, drowned: voles, turned_away: voles }),
   ]
   for event in events {
-    framed = frame.wrap(bytes.encode(largest_chapter(event)))
+    framed = Seal(signature).wrap(bytes.encode(largest_chapter(event)))
     expect framed.size <= layout.overhead + 3 * count * layout.vole_size
   }
 
-  framed = frame.wrap(bytes.encode(largest_state(999, count, neighbors: count)))
+  framed = Seal(signature).wrap(bytes.encode(largest_state(999, count, neighbors: count)))
   expect framed.size <= layout.overhead + count * (2 * layout.vole_size + layout.neighbor_size)
 }
 
@@ -171,7 +172,8 @@ test "a region holds the worst that every season could bring, whatever its neigh
 
   region = world.regions[0]
   expect region.journal_start + size <= region.name_tags
-  expect frame.wrap(bytes.encode(largest_state(0, room, neighbors))).size <= region.slot_size
+  expect Seal(signature).wrap(bytes.encode(largest_state(0, room, neighbors))).size
+    <= region.slot_size
 }
 
 test "so it does if a release fills the island again in every season" {
