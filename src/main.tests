@@ -962,6 +962,26 @@ test "a world from before there were releases still opens, and runs on to the sa
   })
 }
 
+test "so does one from before there were seals" with scenarios {
+  scenarios.run(main, autostart: false, files: [("w", samples.second_format_world())], () => {
+    for command in readers { expect run_command(command).exit_code == 0 }
+    run_to_end(["A", "B"])
+    expect main_host().run_function(() => World.open_to_read("w").plan)
+      == plan_text.parse("{short_plan}\nrelease A 1 3\nrelease B 2 12")
+    expect_model_ending()
+  })
+}
+
+test "an older world that's copied over another tells its own story, or is refused" with scenarios {
+  operation = each(after_opening..=60)
+  scenarios.run(main, autostart: false, files: [("w", samples.second_format_world())], () => {
+    write_file("x", samples.first_format_world())
+    expect copy_during("run w B", operation).0.exit_code() == 1
+    expect_readers_to_see_copy_or_refuse()
+    expect_runs_to_see_copy_or_refuse(["A", "B"])
+  })
+}
+
 const restocked_plan = """
   seed 1
   seasons 4

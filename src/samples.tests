@@ -27,13 +27,36 @@ const first_format_pieces: List<(Int, Text)> = [
   (28732, "YAY="),
 ]
 
-pub fn first_format_world() -> List<u8> {
+// The same with two releases, from a build that had those but no seals.
+const second_format_pieces: List<(Int, Text)> = [
+  (0, "aXNsYW5kcyAyCkYAAAAImr/YhawEjBXoJb296ewCoQNhCrgVp/kBABgyhcYbACUTZ6KlDvYPGFAYUBhQ"),
+  (60, "GZABogSHBd8wcEZkbQxBQQpiAQMMQUIGYgIMAw=="),
+  (4096, "UQAAAPET2VyD4AWOrY65GFKHAwj3QTpF5k3YXd18natAqgR5BrQWl4tzwAABAAEAAgAAAAMAAQAEAAAA"),
+  (4156, "BQABAAYAAAAHAAEACAAAAAkAAQAKAAAAQABgCg=="),
+  (8192, "qwAAANNtEVWD4AWOrY65GRkBhwMI90E6ReZN2F3dfJ2rQQGmBHkGtBaXi3PAAAcAAQAIAAABDAABAQ4A"),
+  (8252, "AQEPAAABEAABAUEBAKcCYQrTagGEeQa0FpeLc8AAAQABAYR5BrQWl4tzwAADAAEBhHkGtBaXi3PAAAUA"),
+  (8312, "AQGEeQa0FpeLc8AABgAAAYR5BrQWl4tzwAAJAAEBhHkGtBaXi3PAAQsAAAGEeQa0FpeLc8ABDQAAEAE="),
+  (12288, "SgAAAP34Wy2Dry5sPzpFwTZShHkG3Gb6sjr+qgR5BrQWl4tzwAABAAEAAgAAAAMAAQAEAAAABQABAAYA"),
+  (12348, "AAAHAAEACAAAAAkAAQAKAABgYGAKAL8AAACDC0zwg68ubD86RcE2UoR5Btxm+rI6/qMEeQa0FpeLc8AB"),
+  (12408, "CwAAAQwAAQENAACjBHkGtBaXi3PAAAIAAAAEAAAACgAAowR5BrQWl4tzwAEOAAEBDwAAARAAAacCYQrT"),
+  (12468, "agGEeQa0FpeLc8AAAQABAYR5BrQWl4tzwAADAAEBhHkGtBaXi3PAAAUAAQGEeQa0FpeLc8AABgAAAYR5"),
+  (12528, "BrQWl4tzwAAJAAEBhHkGtBaXi3PAAQsAAAGEeQa0FpeLc8ABDQAABgE="),
+  (20480, "QQAAABmHaJ6D4AWOrY65GEKHAwj3QTpF5k3YXd18natApgR5BrQWl4tzwAABAQEAAgEAAAMBAQAEAQAA"),
+  (20540, "BQEBAAYBAABAAWAG"),
+  (28672, "OgAAAHE8PRuDry5sPzpFwTZShHkG3Gb6sjr+pgR5BrQWl4tzwAABAQEAAgEAAAMBAQAEAQAABQEBAAYB"),
+  (28732, "AGBgYAY="),
+]
+
+pub fn first_format_world() -> List<u8> { assemble(first_format_pieces, 33_667) }
+pub fn second_format_world() -> List<u8> { assemble(second_format_pieces, 34_003) }
+
+fn assemble(pieces: [(Int, Text)], size: Size) -> List<u8> {
   var file = List<u8>()
-  for (at, piece) in first_format_pieces {
+  for (at, piece) in pieces {
     file.grow_to(at, 0)
     file.extend(codec.from_base64(piece) else panic("a piece is in Base64"))
   }
 
-  file.grow_to(33_667, 0)
+  file.grow_to(size, 0)
   file
 }
