@@ -1,7 +1,10 @@
 # Notes
 
 ## Open questions
-None.
+- Is a dead neighbor "needed" once it has landed this season's migrants? Here it isn't, in any wait,
+  so an island can still name only a paused neighbor, and the dead one when the season has ended.
+- If a paused process has a missing neighbor's region locked, should the wait name both? Here it says
+  only that the neighbor isn't running, since an islet is to say "nothing more while that holds".
 
 ## Rules that must always hold
 1. Every living vole is in exactly one place, even if a process dies halfway through a crossing.

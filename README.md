@@ -115,9 +115,20 @@ To replay a run as a world, put its seed in a copy of the plan:
 For a run with a loss, also delete that line from the copy, and an island's routes and releases with
 it. Leave the other lines in their order, since an island's dice go by its place in the plan.
 
+## Copying over a world
+
+End every island's process before you copy anything over its world. Pausing isn't enough, since an
+island may still finish its step in the copy. If it does, each command either answers as it would for
+an untouched copy, or refuses the world and exits with 1. Copy it again to mend that. A copy of the
+same plan may be found further on, in its own true story.
+
 ## Limits
 
 - A `new` that's killed leaves a file that every command refuses. Remove it by hand.
+- An island that's run by an earlier build, one whose worlds begin with `islands 1` or `islands 2`, can
+  still spoil a copy without warning. Those worlds are protected once this build runs their islands.
+- If a backup has been run on by just one crossing, and is copied over islands that are making another
+  from the same point, it may be found with theirs in its place. That's still its own true story.
 - Each crossing reloads and rewrites all of both islands' voles. So in a world, an island with room
   for 100,000 and 100 neighbors takes about six seconds a season.
 - A world file has room for the worst case. So on ext4, `new` refuses 100 islands that are all
@@ -130,6 +141,12 @@ Each island's region has two checksummed slots for its state, and a journal (src
 land a neighbor's migrants, an island locks both regions, the lower first. One write to its own
 region decides the crossing, and a second clears the sender's list. If the process dies in between,
 that list no longer counts, and the sender clears it itself (src/island.stet).
+
+Each state and journal entry is sealed with a digest of its world's plan (src/seal.stet), and each state
+names the one before it. That's how a stray write is told from one that was cut short.
+
+A command that only reads looks for a lull between saves, and only stops the islands if it finds none
+for a quarter of a second (src/snapshot.stet). So `status` can be polled. slow/polling.sh times that.
 
 The file is sparse: `ls` shows room for the worst case, and `du` what's used. Only copy it
 while no island is running or all are paused, or the copy may be refused as damaged.
@@ -149,9 +166,7 @@ has died halfway through a crossing (src/runs.stet). A release counts as a birth
 states that they load. The proof stops at the file: that a load returns the latest save, that a save
 which is cut short has no effect, and that the kernel's locks keep other islands out are only tested.
 
-It also assumes that nothing else writes to the file. **End every island's process before you copy
-anything over its world.** Pausing isn't enough: an island may still write to the copy, and `run`,
-`status` and `voles` can then give wrong answers without warning (REVIEWS.md).
+It also assumes that nothing else writes to the file. What happens if something does is only tested.
 
 For locking, saving and reading:
 
@@ -214,8 +229,11 @@ The rest is only tested:
   simulated kill, power cut or failed write at each file operation, and real processes under SIGKILL
   and SIGSTOP. One seed's story and one new world's bytes are pinned to the file's signature.
 - That a release changes nothing in an earlier season, by playing random plans with and without one.
-- That a plan with no release tells the story that it always did, by the pinned seed, and that a world
-  from before releases opens and runs on, by one that an earlier build left half run.
+- That a plan with no release tells the story that it always did, by the pinned seed, and that older
+  worlds open and run on, by one of each format that an earlier build left half run.
+- That a copy over a running world tells its own story or is refused, by copying at each file operation
+  of a crossing and of a reader, and with real processes.
+- That readers are prompt, and leave the islands free most of the time.
 - That a region has room for the worst case, even beside a much larger island or with releases.
 - The file's format and its recovery, which bytes a lock covers, and the messages about waiting.
 - That a file which is cut short is refused, and that an island stops if it loses its file. It may
