@@ -412,6 +412,33 @@ test "a neighbor that's behind is named once, whichever region a crowd keeps bus
   })
 }
 
+test "an island whose season is ended for it during a wait doesn't say that it's behind itself"
+    with scenarios {
+  is_running = each(true, false)
+  with_world(short_plan, () => {
+    main_host().run_function(() => {
+      b = World.open_to_run("w")
+      if is_running { expect locks.try_attend(b, 1) }
+      save_beginning(b, 1)
+      a = start("A")
+      wait(2s)
+
+      // B lands A's migrants, and then a reader is paused in B's region.
+      expect locks.try_lock_to_read(b, 1)
+      save_landing(b, 1, from: 0)
+      save_seeing_off(b, 0, to: 1)
+      wait(2s)
+      expect a.stderr()
+        == if is_running {
+          "A: waiting for B, which is paused or behind\n"
+            + "A: waiting for a reader, which is paused or slow and has B's region locked\n"
+        } else {
+          "A: waiting for B, which isn't running\n"
+        }
+    })
+  })
+}
+
 test "a stalled crossing is named by those it holds up, and unrelated ones go on" with scenarios {
   with_world("{plan_source}\nisland D 8 4\nisland E 8 4\nroute D E 100", () => {
     main_host().run_function(() => {
