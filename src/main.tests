@@ -439,6 +439,28 @@ test "an island whose season is ended for it during a wait doesn't say that it's
   })
 }
 
+test "however far its neighbor gets during a wait, and whoever locks it out, it names only others"
+    with scenarios {
+  (stage, is_running) = (each(Stage.all), each(true, false))
+  (region, blocker) = (each(0, 1), each(Blocker.all))
+  with_world(short_plan, () => {
+    main_host().run_function(() => {
+      b = World.open_to_run("w")
+      if is_running { expect locks.try_attend(b, 1) }
+      if stage is :landed | :saw_off { save_beginning(b, 1) }
+      a = start("A")
+      wait(2s)
+
+      if stage is :begun { save_beginning(b, 1) }
+      if stage is :landed | :saw_off { save_landing(b, 1, from: 0) }
+      if stage is :saw_off { save_seeing_off(b, 0, to: 1) }
+      block(region, blocker)
+      expect not a.stderr().contains("for A,")
+      expect a.stderr().contains("B, which isn't running") == not is_running
+    })
+  })
+}
+
 test "a stalled crossing is named by those it holds up, and unrelated ones go on" with scenarios {
   with_world("{plan_source}\nisland D 8 4\nisland E 8 4\nroute D E 100", () => {
     main_host().run_function(() => {
