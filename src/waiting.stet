@@ -35,7 +35,7 @@ pub type Wait {
   pace: Duration,
   began: MonotonicTime,
   lockout: Lockout? = none,
-  found_partner_behind: Bool = false,
+  found_behind: IslandId? = none,  // the partner, when the island last got the locks
   glimpses: Map<IslandId, (Stamps, Island)> = Map(),  // what `glimpse` last found of each island
   last_message: Text? = none,
 }
@@ -48,7 +48,7 @@ pub fn Wait.pause(edit self, world: World, holdup: Holdup) {
   now = Clock.monotonic()
   reason = match holdup {
     :behind(waiter) => {
-      (@lockout, @found_partner_behind) = (none, true)
+      (@lockout, @found_behind) = (none, waiter.partner())
       @explain_behind(world, waiter, now)
     }
     :locked(region) => @explain_locked(world, region, now)
@@ -109,13 +109,12 @@ fn Wait.explain_locked(edit self, world: World, region: IslandId, now: Monotonic
 
   // Islands that wait for the same neighbor crowd its region, but the crowd isn't why they wait. A
   // holder that's stuck is worth naming, unless the region's own island has yet to be started.
-  awaits_partner = @found_partner_behind or missing.has(waiter.partner())
+  is_moot = missing.has(region)
   is_stuck = @lockout is some(lockout) and lockout.culprit(now) is not none
-  if missing.has(region) or (awaits_partner and not is_stuck) {
-    return @explain_behind(world, waiter, now)
-  }
+  awaits_partner = @found_behind == waiter.partner() or missing.has(waiter.partner())
+  if awaits_partner and (is_moot or not is_stuck) { return @explain_behind(world, waiter, now) }
 
-  with_missing(world, lock, missing)
+  with_missing(world, if is_moot { none } else { lock }, missing)
 }
 
 fn with_missing(world: World, reason: Text?, missing: [IslandId]) -> Text? {
