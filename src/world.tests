@@ -60,7 +60,6 @@ test "another world's save is never taken for a torn one, wherever it falls" {
   Fs.write_file("w", io.read("x"))
   stale.save(saved, saved.island, none)
   found = World.open_to_read("w").load(0) catch Unreadable(_) { return }
-  expect (found.island.season, found.island.numbered) == (latest.season, latest.numbered)
   expect found.island == latest
 }
 
