@@ -124,6 +124,13 @@ same plan may be found further on, in its own true story.
 
 ## Limits
 
+- A forecast of many islands with many routes can take minutes. A ring of 1,000 with 20 neighbors each
+  takes about two.
+- `run`, `life` and `check` exit with 101 if their output is on a full disk.
+- Nothing says when a release is cut short, even if its line asks for more than the island's whole room.
+- `run` doesn't notice a damaged history, which `check` refuses.
+- A spoiled latest state can take a lone island back a season unnoticed. Running it again gives the
+  right ending.
 - A `new` that's killed leaves a file that every command refuses. Remove it by hand.
 - An island that's run by an earlier build, one whose worlds begin with `islands 1` or `islands 2`, can
   still spoil a copy without warning. Those worlds are protected once this build runs their islands.
@@ -131,8 +138,9 @@ same plan may be found further on, in its own true story.
   from the same point, it may be found with theirs in its place. That's still its own true story.
 - Each crossing reloads and rewrites all of both islands' voles. So in a world, an island with room
   for 100,000 and 100 neighbors takes about six seconds a season.
-- A world file has room for the worst case. So on ext4, `new` refuses 100 islands that are all
-  neighbors, with room for 10,000 and 10,000 seasons, though they'd use far less.
+- A world file has room for the worst case, and `new` fails if the file system allows no file that
+  large. So on ext4 it refuses 100 islands that are all neighbors, with room for 10,000 and 10,000
+  seasons, though they'd use far less.
 - Each island's process holds all of the plan's releases. Two million of them take about 90 MB.
 
 ## How it works
