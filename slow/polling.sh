@@ -2,6 +2,7 @@
 # Times the islands alone, and then beside two loops of `status`. It needs a quiet machine, so it
 # isn't among the scripts in test/, which run side by side. Run it in an empty folder, with PROGRAM set.
 set -eu
+. "$(dirname "$0")/../test/run_islands.sh"
 
 # Takes the number of loops, and sets `taken` to the milliseconds that the islands need.
 time_run() {
@@ -13,12 +14,7 @@ time_run() {
   done
 
   began=$(date +%s%3N)
-  processes=""
-  for island in $(awk '$1 == "island" { print $2 }' plan); do
-    timeout 60 "$PROGRAM" run world "$island" > /dev/null 2>&1 &
-    processes="$processes $!"
-  done
-  for process in $processes; do wait "$process"; done
+  run_islands plan 60
   taken=$(($(date +%s%3N) - began))
   rm polling
   wait

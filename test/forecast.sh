@@ -1,6 +1,7 @@
 #!/bin/sh
 # Replays a forecast's runs as real worlds, and runs the largest forecasts.
 set -eu
+. "$(dirname "$0")/run_islands.sh"
 
 cat > plan <<END
 seed 7
@@ -24,12 +25,7 @@ replay() {
   grep -v "$3" plan | sed "s/^seed .*/seed $2/" > one
   rm -f world
   "$PROGRAM" new one world
-  processes=""
-  for island in $(awk '$1 == "island" { print $2 }' one); do
-    timeout 120 "$PROGRAM" run world "$island" > /dev/null 2>&1 &
-    processes="$processes $!"
-  done
-  for process in $processes; do wait "$process"; done
+  run_islands one 120
 
   ending=$("$PROGRAM" chart world --format csv | awk -F, '
     NR > 1 { voles[$2] += $3; occupied[$2] += ($3 > 0) }

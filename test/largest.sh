@@ -1,19 +1,12 @@
 #!/bin/sh
 # Runs the largest islands, the most unequal islands, and the most islands that a plan allows.
 set -eu
+. "$(dirname "$0")/run_islands.sh"
 
 run_plan() {
   rm -f world
   "$PROGRAM" new plan world
-  processes=""
-  for island in $(awk '$1 == "island" { print $2 }' plan); do
-    "$PROGRAM" run world "$island" > /dev/null 2>> messages &
-    processes="$processes $!"
-  done
-  trap 'kill $processes 2> /dev/null; grep -v waiting messages' EXIT
-  for process in $processes; do wait "$process"; done
-  trap - EXIT
-
+  run_islands plan 600
   "$PROGRAM" check world | grep -q 'each in exactly one place'
   "$PROGRAM" chart world | grep -q 'The vole survived'
 }

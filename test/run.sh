@@ -19,4 +19,12 @@ grep -q exists err
 wait $!
 grep -q 'A: finished season 40' a.out
 grep -q 'B: finished season 40' b.out
+
+test "$("$PROGRAM" status world | grep -c ' 40/40 .* finished$')" -eq 2
+"$PROGRAM" life world A-1 | grep -qx 'season 0: released on A, female'
 "$PROGRAM" chart world --format svg | python3 -c 'import sys, xml.dom.minidom as d; d.parse(sys.stdin)'
+
+# These three count the same voles.
+alive=$("$PROGRAM" voles world | sed 1d | wc -l)
+"$PROGRAM" check world | grep -q " = $alive alive, each in exactly one place$"
+"$PROGRAM" forecast plan --runs 1 --format csv | grep -qx ",3,,$alive,[12]"
