@@ -4,7 +4,7 @@ import ./island { Chapter, Island }
 import ./locks { Busy }
 import ./moves
 import ./plan { IslandId }
-import ./snapshot { Snapshot }
+import ./timer
 import ./waiting { Holdup, Wait }
 import ./world { Saved, World }
 
@@ -37,11 +37,7 @@ pub fn run(world: World, id: IslandId, options: Options) {
         if last_chapter is some(chapter) { end_season(name, chapter, options) }
         (partner, wait) = (next_partner, Wait(id, options.pace))
       }
-      :held_up(holdup) => {
-        // A reading fails if the damage is real, which ends a wait that nothing else could.
-        if wait.suspects_damage(world, holdup) { _ = Snapshot.read(world) }
-        wait.pause(world, holdup)
-      }
+      :held_up(holdup) => wait.pause(world, holdup)
       :finished(population) => {
         wait.end(world)
         world.sync()
@@ -58,7 +54,7 @@ pub fn run(world: World, id: IslandId, options: Options) {
 fn attend(world: World, id: IslandId) -> Bool {
   for _ in 0..20 {
     if locks.try_attend(world, id) { return true }
-    waiting.sleep(50ms)
+    timer.sleep(50ms)
   }
 
   false
@@ -70,7 +66,7 @@ fn end_season(name: Str, chapter: Chapter, options: Options) {
     Console.print("{name}: {season} ends with {chapter.population.with_noun("vole", "voles")}")
   }
 
-  waiting.sleep(options.pace)
+  timer.sleep(options.pace)
 }
 
 fn try_turn(world: World, id: IslandId, partner: IslandId) -> Turn {

@@ -5,7 +5,7 @@ import ./ecology { Vole }
 import ./island { Island, in_water }
 import ./locks
 import ./plan { IslandId, Plan }
-import ./waiting
+import ./timer
 import ./world { Saved, Slots, Stamps, World }
 
 pub data Snapshot { regions: List<Saved> }
@@ -42,7 +42,7 @@ fn read_at_one_moment(world: World) -> List<Slots> {
   (count, began) = (world.plan.sites.size, Clock.monotonic())
   while Clock.monotonic() - began < forbearance {
     if try_read(world) is some(reading) { return reading }
-    waiting.sleep(1ms)
+    timer.sleep(1ms)
   }
 
   loop {
@@ -52,7 +52,7 @@ fn read_at_one_moment(world: World) -> List<Slots> {
       return reading
     }
 
-    waiting.sleep(1ms)
+    timer.sleep(1ms)
   }
 }
 

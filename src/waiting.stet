@@ -1,11 +1,12 @@
 // Waits for a neighbor or a lock, and says who is in the way. A process that blocked in the kernel
 // couldn't say that, so the island sleeps and tries again.
 import io
-import tasks
 import ./island { Island }
 import ./locks { Holder }
+import ./lookout { Lookout }
 import ./plan { IslandId }
-import ./world { Stamps, Unreadable, World }
+import ./timer
+import ./world { World }
 
 pub type Holdup =
   | behind(waiter: Island)  // The partner of its next step hasn't got far enough.
@@ -36,7 +37,7 @@ pub type Wait {
   began: MonotonicTime,
   lockout: Lockout? = none,
   found_behind: IslandId? = none,  // the partner, when the island last got the locks
-  glimpses: Map<IslandId, (Stamps, Island)> = Map(),  // what `glimpse` last found of each island
+  lookout: Lookout = Lookout(),
   last_message: Text? = none,
 }
 
@@ -45,6 +46,10 @@ pub fn Wait.new(id: IslandId, pace: Duration) -> Wait {
 }
 
 pub fn Wait.pause(edit self, world: World, holdup: Holdup) {
+  if holdup is :behind(waiter) and Clock.monotonic() - @began >= patience {
+    @lookout.refuse_damage(world, waiter)
+  }
+
   now = Clock.monotonic()
   reason = match holdup {
     :behind(waiter) => {
@@ -60,28 +65,11 @@ pub fn Wait.pause(edit self, world: World, holdup: Holdup) {
   }
 
   // Sleeping for a share of the time so far keeps a short wait short, and a long one cheap.
-  sleep(min(max((now - @began) / 8, shortest_sleep), longest_sleep))
+  timer.sleep(min(max((now - @began) / 8, shortest_sleep), longest_sleep))
 }
 
 pub fn Wait.end(self, world: World) {
   if @last_message is not none { io.print_error("{world.plan.name(@id)}: no longer waiting") }
-}
-
-// Whether the island's partner seems to be missing because it would refuse the world, or would wait
-// for an island that's missing for that reason. Running islands can make this wrong.
-pub fn Wait.suspects_damage(edit self, world: World, holdup: Holdup) -> Bool {
-  :behind(waiter) = holdup else return false
-  if Clock.monotonic() - @began < patience { return false }
-
-  var id = waiter.partner()
-  while not locks.is_attended(world, id) {
-    absent = @glimpse(world, id) else return true
-    partner = @glimpse(world, absent.partner()) else return true
-    if not absent.must_wait_for(partner) { return not absent.keeps_up_with(partner) }
-    id = partner.id
-  }
-
-  false
 }
 
 // Where the routes form a ring, the neighbor may be running and only be behind because of another
@@ -89,7 +77,7 @@ pub fn Wait.suspects_damage(edit self, world: World, holdup: Holdup) -> Bool {
 fn Wait.explain_behind(edit self, world: World, waiter: Island, now: MonotonicTime) -> Text? {
   if now - @began < patience { return none }
 
-  missing = @missing(world, waiter)
+  missing = @lookout.missing(world, waiter)
 
   // A neighbor with the same pace may just be resting.
   if missing.is_empty() and now - @began < patience + @pace { return none }
@@ -104,8 +92,8 @@ fn Wait.explain_locked(edit self, world: World, region: IslandId, now: Monotonic
   lock = @describe_lock(world, region, now)
   if now - @began < patience { return none }
 
-  waiter = @glimpse(world, @id) else return lock
-  missing = @missing(world, waiter)
+  waiter = @lookout.glimpse(world, @id) else return lock
+  missing = @lookout.missing(world, waiter)
 
   // Islands that wait for the same neighbor crowd its region, but the crowd isn't why they wait. A
   // holder that's stuck is worth naming, unless the region's own island has yet to be started.
@@ -121,34 +109,6 @@ fn with_missing(world: World, reason: Text?, missing: [IslandId]) -> Text? {
   var reasons: List<Text> = missing.map(id => "{world.plan.name(id)}, which isn't running")
   if reason is some(first) { reasons.insert(0, first) }
   if reasons.is_empty() { none } else { reasons.join(", and for ") }
-}
-
-// Returns the neighbors that aren't running, and that the waiter needs in order to end the season
-// that it's in or about to begin.
-fn Wait.missing(edit self, world: World, waiter: Island) -> List<IslandId> {
-  if waiter.next_step(world.plan) is some(:begin_season) {
-    neighbors = world.plan.neighbors(@id).map(neighbor => neighbor.id)
-    return neighbors.filter(other => not locks.is_attended(world, other))
-  }
-
-  // A neighbor that has landed our migrants has sent its own too. If it was killed halfway through
-  // that crossing, it's still on the waiter's list, so this looks at its own state.
-  waiter.outgoing.filter(other => {
-    not locks.is_attended(world, other)
-      and not (@glimpse(world, other) is some(neighbor) and neighbor.has_landed(waiter))
-  })
-}
-
-// Returns an island's outline, or none if its region is damaged or was torn by a save. No step
-// depends on it, so it takes no lock.
-fn Wait.glimpse(edit self, world: World, id: IslandId) -> Island? {
-  stamps = world.stamps(id)
-  if @glimpses.get(id) is some((seen, known)) and seen == stamps { return known }
-
-  saved = world.load(id) catch Unreadable(_) { return none }
-  outline = saved.island.outline()
-  @glimpses[id] = (stamps, outline)
-  outline
 }
 
 // Other islands lock a region for a moment whenever they look at it. So a lock only counts once it
@@ -171,8 +131,4 @@ fn Wait.describe_lock(edit self, world: World, region: IslandId, now: MonotonicT
   } else {
     "its turn at {place}, which others keep busy"
   }
-}
-
-pub fn sleep(time: Duration) {
-  if tasks.sleep(time) is not :woke { panic("this program cancels nothing, and sets no deadline") }
 }
