@@ -10,12 +10,17 @@ fn two_processes() -> (World, World) {
   (World.open_to_run("w"), World.open_to_run("w"))
 }
 
+// Returns what the island has to say after failing to lock B's region, this long into its wait.
+fn Wait.fail_to_lock_b(edit self, world: World, waited: Duration) -> Text {
+  @record(world, :locked(1), @began + waited)
+  wait_text.explain(world.plan, @reasons(world, :locked(1), @began + waited))
+}
+
 test "a lock that's gone by the time that the island asks whose it is isn't put down to a reader" {
   (own, _) = two_processes()
   var wait = Wait(0, 0s)
-  expect wait.describe_lock(own, 1, wait.began) is none
-  expect wait.describe_lock(own, 1, wait.began + 1s)
-    == "its turn at B's region, which others keep busy"
+  expect wait.fail_to_lock_b(own, 0s) == ""
+  expect wait.fail_to_lock_b(own, 1s) == "its turn at B's region, which others keep busy"
 }
 
 type Rival = nobody | reader | b | c
@@ -37,10 +42,10 @@ test "after a second, a wait names just whoever has had the lock for the last ha
     }
 
     for _ in 0..tries {
-      said = wait.describe_lock(own, 1, wait.began + 250ms * seen.size)
+      said = wait.fail_to_lock_b(own, 250ms * seen.size)
       seen.push(rival)
       if seen.size < 5 {
-        expect said is none
+        expect said == ""
       } else if rival is :nobody or seen.last_items(3).any(earlier => earlier != rival) {
         expect said == "its turn at B's region, which others keep busy"
       } else {
