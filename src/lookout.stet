@@ -1,9 +1,10 @@
 // What a waiting island can find out about the others. No step depends on it, so it takes no lock.
+import ./identity { Unreadable }
 import ./island { Island }
 import ./locks
 import ./plan { IslandId }
 import ./snapshot { Snapshot }
-import ./world { Stamps, Unreadable, World }
+import ./world { Stamps, World }
 
 // Remembers what it last saw of each island, so that a long wait doesn't load any over and over.
 pub type Lookout { glimpses: Map<IslandId, (Stamps, Island)> = Map() }

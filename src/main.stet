@@ -10,6 +10,7 @@ import ./forecast { Floor, Runs }
 import ./forecast_csv
 import ./forecast_text
 import ./history
+import ./identity { Unreadable }
 import ./life
 import ./locks
 import ./loss
@@ -19,7 +20,7 @@ import ./reports
 import ./runner { AlreadyRunning }
 import ./snapshot { Snapshot }
 import ./timeline
-import ./world { SyncFailed, Unreadable, World }
+import ./world { SyncFailed, World }
 
 // Simulates voles on a chain of islands, each run by its own process in one shared file.
 data Islands { command: Command }

@@ -979,7 +979,7 @@ const pinned_plan = """
 fn digest(bytes: [u8]) -> Text { codec.hex(sha256.sha256(bytes)) }
 
 // A world may be begun by one build and finished by another. So if this test fails, either undo the
-// change, or give world.stet a new `signature` along with the new values here.
+// change, or give header.stet a new `Format` along with the new values here.
 test "a file with this signature always has the same layout, and a seed the same story"
     with scenarios {
   with_world(pinned_plan, () => {

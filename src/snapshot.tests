@@ -1,9 +1,9 @@
 import system { FakeDisk, OpenFile }
 import ./audit { Audit }
 import ./history
+import ./identity { Unreadable }
 import ./island { Island }
 import ./plan_text
-import ./world { Unreadable }
 
 with Fs, Disk, FileInfo, FileControl = FakeDisk.new()
 

@@ -1,28 +1,19 @@
 // The shared file: creating it, and loading and saving an island's region.
 import bytes { Bytes }
-import file_details
 import io
 import ./frame
+import ./header { Header }
+import ./identity { Identity, Unreadable }
 import ./island { Chapter, Island }
 import ./layout { Region }
 import ./moves
 import ./plan { IslandId, Plan }
-import ./seal { Seal }
-
-const signature = "islands 3\n"
-
-// Worlds from before there were seals. The first is from before releases too, and reads as one that
-// has none.
-const older_signatures: List<Text> = ["islands 1\n", "islands 2\n"]
-
-const stamp_size = signature.size + frame.header_size
 
 pub type World {
   pub readonly file: io.File,
   pub readonly plan: Plan,
   pub readonly regions: List<Region>,
-  stamp: List<u8>,  // the signature, and the plan's size and checksum
-  seal: Seal,
+  identity: Identity,
 }
 
 // What a slot holds. Only the first `journal_size` bytes of the journal count.
@@ -36,16 +27,6 @@ pub data Saved {
 
 pub Saved is Bytes { is_saved = true }
 
-pub type Unreadable = not_a_world | overwritten | damaged(island: Text)
-
-pub fn Unreadable.explain(self) -> Text {
-  match self {
-    :not_a_world => "that isn't a whole world file"
-    :overwritten => "the world file has been overwritten or cut short"
-    :damaged(island) => "{island}'s region of the world file is damaged"
-  }
-}
-
 // The kernel drops the writes that a failed sync couldn't save, any island's, though they still
 // read back for a while. No process can tell which they were, so all that's left is to warn of it.
 pub data SyncFailed { cause: Text }
@@ -56,16 +37,15 @@ pub fn SyncFailed.explain(self) -> Text {
 
 // Creates the file, and fails if the name is taken.
 pub fn create(path: Path, plan: Plan) {
-  header = concat([signature, frame.wrap(bytes.encode(plan))])
+  new_header = Header(plan)
   world = World {
     file: io.create_new(path, none),
     plan,
-    regions: layout.regions(plan, header.size),
-    stamp: header[..stamp_size],
-    seal: Seal(header),
+    regions: layout.regions(plan, new_header.bytes.size),
+    identity: Identity(new_header),
   }
 
-  world.fill(header) catch e {
+  world.fill(new_header) catch e {
     io.remove(path)
     fail e
   }
@@ -74,7 +54,7 @@ pub fn create(path: Path, plan: Plan) {
 }
 
 // The header comes last, so a file that's only partly made is never taken for a world.
-fn World.fill(self, header: [u8]) {
+fn World.fill(self, new_header: Header) {
   claim before World.write_slot(_, saved) {
     any World.write_chapter(_, id, _, chapter) returned _ {
       id == saved.island.id and moves.is_founding(@plan, saved.island, chapter)
@@ -90,53 +70,25 @@ fn World.fill(self, header: [u8]) {
   }
 
   @file.sync()
-  @file.write_at(0, header)
+  @file.write_at(0, new_header.bytes)
   @file.sync()
 }
 
 pub fn World.of(take file: io.File) -> World {
-  stamp = file.read_exact(0, stamp_size) else fail Unreadable.not_a_world
-  if not stamp.starts_with(signature)
-      and not older_signatures.any(older => stamp.starts_with(older)) {
-    fail Unreadable.not_a_world
-  }
-
-  payload = frame.read(file, signature.size, file.size()) else fail Unreadable.not_a_world
-  plan = bytes.try_decode<Plan>(payload) else fail Unreadable.not_a_world
-  regions = layout.regions(plan, stamp_size + payload.size)
+  (found, plan) = header.read(file) else fail Unreadable.not_a_world
+  regions = layout.regions(plan, found.bytes.size)
   if file.size() < layout.file_size(regions) { fail Unreadable.not_a_world }
-  World { file, plan, regions, stamp, seal: Seal(concat([stamp, payload])) }
+  World { file, plan, regions, identity: Identity(found) }
 }
 
 pub fn World.open_to_read(path: Path) -> World { World.of(io.open(path)) }
 pub fn World.open_to_run(path: Path) -> World { World.of(io.open_to_write(path, create: false)) }
 
-// Fails unless the file still has a name, is whole, and has the plan that it was opened with.
-pub fn World.confirm(self) {
-  metadata = file_details.metadata_of(@file)
-  if metadata.links == 0 { fail @file.error(:missing) }
-  if metadata.size < layout.file_size(@regions) or @is_overwritten() { fail Unreadable.overwritten }
-}
+// Fails unless the file is still this world's.
+pub fn World.confirm(self) { @identity.confirm(@file, layout.file_size(@regions)) }
 
-fn World.is_overwritten(self) -> Bool { @file.read_exact(0, stamp_size) != @stamp }
-
-// Says why a region made no sense. It may be a sound part of a world that has taken this one's
-// place.
-pub fn World.damaged(self, id: IslandId) -> Unreadable {
-  if @is_overwritten() { :overwritten } else { :damaged(@plan.name(id)) }
-}
-
-// Returns the state or the chapter in a frame's payload, and fails unless it's this world's.
-fn World.unseal(self, id: IslandId, payload: [u8]) -> [u8] {
-  if @seal.open(payload) is some(contents) { return contents }
-
-  // What an older build wrote has no seal, so it counts if the header is still this world's.
-  if @stamp.starts_with(signature) or seal.is_sealed(payload) or @is_overwritten() {
-    fail @damaged(id)
-  }
-
-  payload
-}
+// Returns the failure for a region that makes no sense.
+pub fn World.damaged(self, id: IslandId) -> Unreadable { @identity.diagnose(@file, @plan.name(id)) }
 
 pub fn World.load(self, id: IslandId) -> Saved { @decode(id, @read_slots(id)) }
 
@@ -149,7 +101,8 @@ pub fn World.read_slots(self, id: IslandId) -> Slots {
   for index in 0..2 {
     if frame.read(@file, region.slot(index), region.slot(index + 1)) is some(payload) {
       payloads.push(payload)
-    } else if not frame.is_blank(@file, region.slot(index)) and @has_stray_write(region) {
+    } else if not frame.is_blank(@file, region.slot(index))
+        and @identity.finds_stray_write(@file, region) {
       // It may have hit the latest state, so the other can't stand in for it.
       return Slots { payloads: [] }
     }
@@ -158,19 +111,12 @@ pub fn World.read_slots(self, id: IslandId) -> Slots {
   Slots { payloads }
 }
 
-// Whether another world's island has written in these slots. A write that has left one of them
-// whole begins or ends in them, so one of its seals is in them or just outside.
-fn World.has_stray_write(self, region: Region) -> Bool {
-  margin = frame.header_size + seal.size
-  @file.read_exact(region.start - margin, 2 * (region.slot_size + margin)) is some(slots)
-    and @seal.finds_another(slots)
-}
-
 // Returns the newest state in the slots. This takes far longer than reading them.
 pub fn World.decode(self, id: IslandId, slots: Slots) -> Saved {
   var states = List<Saved>()
   for payload in slots.payloads {
-    saved = bytes.try_decode<Saved>(@unseal(id, payload)) else fail @damaged(id)
+    contents = @identity.unseal(@file, payload) else fail @damaged(id)
+    saved = bytes.try_decode<Saved>(contents) else fail @damaged(id)
     if not saved.island.belongs_in(@plan, id) { fail @damaged(id) }
     states.push(saved)
   }
@@ -196,7 +142,8 @@ pub fn World.read_chapter(self, id: IslandId, edit position: Size, journal_size:
   start = @regions[id].journal_start
   payload = frame.read(@file, start + position, start + journal_size) else fail @damaged(id)
   position += frame.header_size + payload.size
-  bytes.try_decode<Chapter>(@unseal(id, payload)) else fail @damaged(id)
+  contents = @identity.unseal(@file, payload) else fail @damaged(id)
+  bytes.try_decode<Chapter>(contents) else fail @damaged(id)
 }
 
 // Replaces `previous` with the island's next state, and adds the step's chapter if it has one. All
@@ -249,7 +196,7 @@ fn World.write_slot(self, saved: Saved) {
   }
 
   region = @regions[saved.island.id]
-  framed = @seal.wrap(bytes.encode(saved))
+  framed = @identity.seal.wrap(bytes.encode(saved))
   if framed.size > region.slot_size { panic("a slot has room for any state") }
   @file.write_at(region.slot(saved.revision % 2), framed)
 }
@@ -262,7 +209,7 @@ fn World.write_chapter(self, id: IslandId, journal_size: Size, chapter: Chapter)
   }
 
   region = @regions[id]
-  framed = @seal.wrap(bytes.encode(chapter))
+  framed = @identity.seal.wrap(bytes.encode(chapter))
   at = region.journal_start + journal_size
   if framed.size > region.name_tags - at { panic("a journal has room for every chapter") }
   @file.write_at(at, framed)

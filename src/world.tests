@@ -2,6 +2,7 @@ import system { FakeDisk }
 import ./ecology { Ashore, Landing, Migrant, Vole }
 import ./island { Event }
 import ./plan_text
+import ./seal { Seal }
 
 with Fs, Disk, FileInfo, FileControl = FakeDisk.new()
 
@@ -34,7 +35,7 @@ test "a slot that was cut short at any byte leaves the earlier state" {
   world = new_world()
   before = world.load(0)
   _ = world.begin_season(0)
-  size = world.seal.wrap(bytes.encode(world.load(0))).size
+  size = world.identity.seal.wrap(bytes.encode(world.load(0))).size
   for kept in reverse 0..size {
     at = world.regions[0].slot(1) + kept
     world.file.write_at(at, [~Fs.files["w"][at]])
@@ -67,6 +68,7 @@ test "a world is never overwritten, and another file isn't taken for one" {
   world = new_world()
   expect create("w", world.plan) fails io.Error { reason: :exists, .. }
   expect world.load(0).revision == 0
+  signature = header.current.signature
   io.save("other", each("", "seed 1", signature, "{signature}and then some text"))
   expect World.of(io.open("other")) fails Unreadable(:not_a_world)
 }
@@ -141,11 +143,11 @@ test "the largest values fit the sizes that the layout allows for them" {
     :landing(999, Landing { settled: voles, drowned: voles, turned_away: voles }),
   ]
   for event in events {
-    framed = Seal(signature).wrap(bytes.encode(largest_chapter(event)))
+    framed = Seal("any header").wrap(bytes.encode(largest_chapter(event)))
     expect framed.size <= layout.overhead + 3 * count * layout.vole_size
   }
 
-  framed = Seal(signature).wrap(bytes.encode(largest_state(999, count, neighbors: count)))
+  framed = Seal("any header").wrap(bytes.encode(largest_state(999, count, neighbors: count)))
   expect framed.size <= layout.overhead + count * (2 * layout.vole_size + layout.neighbor_size)
 }
 
@@ -171,7 +173,7 @@ test "a region holds the worst that every season could bring, whatever its neigh
 
   region = world.regions[0]
   expect region.journal_start + size <= region.name_tags
-  expect Seal(signature).wrap(bytes.encode(largest_state(0, room, neighbors))).size
+  expect Seal("any header").wrap(bytes.encode(largest_state(0, room, neighbors))).size
     <= region.slot_size
 }
 
