@@ -3,8 +3,9 @@ import ./identity { Unreadable }
 import ./island { Island }
 import ./locks
 import ./plan { IslandId }
+import ./slots { Stamps }
 import ./snapshot { Snapshot }
-import ./world { Stamps, World }
+import ./world { World }
 
 // Remembers what it last saw of each island, so that a long wait doesn't load any over and over.
 pub type Lookout { glimpses: Map<IslandId, (Stamps, Island)> = Map() }

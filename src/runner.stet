@@ -4,9 +4,10 @@ import ./island { Chapter, Island }
 import ./locks { Busy }
 import ./moves
 import ./plan { IslandId }
+import ./slots { Saved }
 import ./timer
 import ./waiting { Holdup, Wait }
-import ./world { Saved, World }
+import ./world { World }
 
 pub data Options { pace: Duration, is_verbose: Bool }
 pub data AlreadyRunning { name: Text }

@@ -5,8 +5,9 @@ import ./ecology { Vole }
 import ./island { Island, in_water }
 import ./locks
 import ./plan { IslandId, Plan }
+import ./slots { Saved, Slots, Stamps }
 import ./timer
-import ./world { Saved, Slots, Stamps, World }
+import ./world { World }
 
 pub data Snapshot { regions: List<Saved> }
 
@@ -30,7 +31,7 @@ pub fn Snapshot.read(world: World) -> Snapshot {
   claim if succeeds { result.is_in_step(world.plan) }
 
   var regions = List<Saved>()
-  for slots in take read_at_one_moment(world) { regions.push(world.decode(regions.size, slots)) }
+  for found in take read_at_one_moment(world) { regions.push(world.decode(regions.size, found)) }
   snapshot = Snapshot { regions }
   if snapshot.find_straggler(world.plan) is some(id) { fail world.damaged(id) }
   snapshot

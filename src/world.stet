@@ -1,5 +1,6 @@
-// The shared file: creating it, and loading and saving an island's region.
-import bytes { Bytes }
+// The shared file: creating it, and loading and saving an island's region. layout.stet says where
+// everything is, and identity.stet whether it's this world's.
+import bytes
 import io
 import ./frame
 import ./header { Header }
@@ -8,6 +9,7 @@ import ./island { Chapter, Island }
 import ./layout { Region }
 import ./moves
 import ./plan { IslandId, Plan }
+import ./slots { Saved, Slots, Stamps }
 
 pub type World {
   pub readonly file: io.File,
@@ -15,17 +17,6 @@ pub type World {
   pub readonly regions: List<Region>,
   identity: Identity,
 }
-
-// What a slot holds. Only the first `journal_size` bytes of the journal count.
-pub data Saved {
-  revision: Size,
-  journal_size: Size,
-  island: Island,
-  token: Int = 0,  // drawn at random for each save, and no part of the story
-  previous_token: Int = 0,
-}
-
-pub Saved is Bytes { is_saved = true }
 
 // The kernel drops the writes that a failed sync couldn't save, any island's, though they still
 // read back for a while. No process can tell which they were, so all that's left is to warn of it.
@@ -92,50 +83,14 @@ pub fn World.damaged(self, id: IslandId) -> Unreadable { @identity.diagnose(@fil
 
 pub fn World.load(self, id: IslandId) -> Saved { @decode(id, @read_slots(id)) }
 
-// The bytes in an island's slots, apart from any whose write was cut short.
-pub type Slots { payloads: List<List<u8>> }
+// These are the two halves of a load, for a reader that has to be quick about the first.
+pub fn World.read_slots(self, id: IslandId) -> Slots { slots.read(@file, @regions[id], @identity) }
 
-pub fn World.read_slots(self, id: IslandId) -> Slots {
-  region = @regions[id]
-  var payloads = List<List<u8>>()
-  for index in 0..2 {
-    if frame.read(@file, region.slot(index), region.slot(index + 1)) is some(payload) {
-      payloads.push(payload)
-    } else if not frame.is_blank(@file, region.slot(index))
-        and @identity.finds_stray_write(@file, region) {
-      // It may have hit the latest state, so the other can't stand in for it.
-      return Slots { payloads: [] }
-    }
-  }
-
-  Slots { payloads }
+pub fn World.decode(self, id: IslandId, found: Slots) -> Saved {
+  found.newest(@file, @identity, @plan, id) else fail @damaged(id)
 }
 
-// Returns the newest state in the slots. This takes far longer than reading them.
-pub fn World.decode(self, id: IslandId, slots: Slots) -> Saved {
-  var states = List<Saved>()
-  for payload in slots.payloads {
-    contents = @identity.unseal(@file, payload) else fail @damaged(id)
-    saved = bytes.try_decode<Saved>(contents) else fail @damaged(id)
-    if not saved.island.belongs_in(@plan, id) { fail @damaged(id) }
-    states.push(saved)
-  }
-
-  states.sort_by(state => state.revision)
-  newest = states.pop() else fail @damaged(id)
-
-  // Another copy of this world has the same seal. If one of its states has replaced the latest, the
-  // two no longer follow each other.
-  if states.any(older => older.token != newest.previous_token) { fail @damaged(id) }
-  newest
-}
-
-pub type Stamps = List<List<u8>?>
-
-// Returns bytes that change whenever the island is saved.
-pub fn World.stamps(self, id: IslandId) -> Stamps {
-  [0, 1].map(index => frame.stamp(@file, @regions[id].slot(index)))
-}
+pub fn World.stamps(self, id: IslandId) -> Stamps { slots.stamps(@file, @regions[id]) }
 
 // Returns the chapter at this position in an island's journal, and moves the position past it.
 pub fn World.read_chapter(self, id: IslandId, edit position: Size, journal_size: Size) -> Chapter {

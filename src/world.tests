@@ -1,3 +1,4 @@
+import bytes { Bytes }
 import system { FakeDisk }
 import ./ecology { Ashore, Landing, Migrant, Vole }
 import ./island { Event }
