@@ -1,5 +1,6 @@
 // The chart as a picture: a strip for each island, with its population over the seasons.
 import markup
+import ./plan { Plan }
 import ./timeline { Timeline, Turning }
 
 const width = 960
@@ -22,7 +23,8 @@ fn Strip.x(self, season: Int) -> Text {
   (F64(left) + F64((right - left) * season) / F64(@planned_seasons)).to_fixed(2)
 }
 
-pub fn draw(timelines: [Timeline], planned_seasons: Int, first_stocked: Int) -> Text {
+pub fn draw(plan: Plan, timelines: [Timeline]) -> Text {
+  planned_seasons = plan.seasons
   var strips = List<Html>()
   for index, island in timelines {
     strips.push(
@@ -35,7 +37,7 @@ pub fn draw(timelines: [Timeline], planned_seasons: Int, first_stocked: Int) -> 
   picture: Html = """
     <svg xmlns="http://www.w3.org/2000/svg" width="{width}" height="{height}" viewBox="0 0 {width} {height}" font-family="sans-serif" font-size="12">
     <rect width="{width}" height="{height}" fill="white"></rect>
-    <text x="24" y="38" font-size="19" font-weight="bold">{timeline.verdict(timelines, planned_seasons, first_stocked)}</text>
+    <text x="24" y="38" font-size="19" font-weight="bold">{timeline.verdict(plan, timelines)}</text>
     {legend()}{strips}{axis.draw_axis()}</svg>
 
     """

@@ -1,7 +1,7 @@
-import ./samples { timeline_of }
+import ./samples { plan_of, timeline_of }
 
 test "the picture has each island's outline and turnings, and escapes its name" {
-  picture = draw([timeline_of([8, 0, 4], "<Holm>")], 2, 0)
+  picture = draw(plan_of(seasons: 2), [timeline_of([8, 0, 4], "<Holm>")])
   expect picture.contains(`points="150.00,160 150.00,104.0 540.00,160.0 930.00,132.0 930.00,160"`)
   expect picture.contains("<title>died out in season 1</title>")
   expect picture.contains("<title>recolonized in season 2</title>")

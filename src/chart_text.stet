@@ -1,12 +1,13 @@
 // The chart for a terminal.
 import unicode
+import ./plan { Plan }
 import ./timeline { Timeline }
 
 const most_columns = 80
 const bars: List<Text> = ["▁", "▂", "▃", "▄", "▅", "▆", "▇", "█"]
 
-pub fn draw(timelines: [Timeline], planned_seasons: Int, first_stocked: Int) -> Text {
-  per_column = planned_seasons.ceil_div(most_columns)
+pub fn draw(plan: Plan, timelines: [Timeline]) -> Text {
+  per_column = plan.seasons.ceil_div(most_columns)
   rows: List<List<Text>> = timelines.map(island => [island.name, sparkline(island, per_column)])
   var text = unicode.format_table(rows, [])
   text.add(
@@ -17,7 +18,7 @@ pub fn draw(timelines: [Timeline], planned_seasons: Int, first_stocked: Int) -> 
     if not turnings.is_empty() { text.add("{island.name}: {turnings.join(", ")}\n") }
   }
 
-  "{text}{timeline.verdict(timelines, planned_seasons, first_stocked)}\n"
+  "{text}{timeline.verdict(plan, timelines)}\n"
 }
 
 // A column shows the most voles in its seasons, unless the island died out in one of them.

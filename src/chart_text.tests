@@ -1,7 +1,10 @@
-import ./samples { timeline_of }
+import ./samples { plan_of, timeline_of }
 
 test "each island has a row, and a list of its turnings" {
-  expect draw([timeline_of([4, 8, 1, 0, 0, 3]), timeline_of([1, 1, 2, 4, 6, 7], "Å")], 5, 0) == """
+  expect draw(plan_of(seasons: 5), [
+    timeline_of([4, 8, 1, 0, 0, 3]),
+    timeline_of([1, 1, 2, 4, 6, 7], "Å"),
+  ]) == """
     Holm  █▁×·▃
     Å     ▁▂▄▆▇
 
@@ -16,5 +19,6 @@ test "each island has a row, and a list of its turnings" {
 test "a long run is squeezed into 80 columns, and a short extinction still shows" {
   var populations: List<Size> = List.filled(801, 8)
   populations[20] = 0
-  expect draw([timeline_of(populations)], 800, 0).lines()[0] == "Holm  █×" + "█".repeat(78)
+  expect draw(plan_of(seasons: 800), [timeline_of(populations)]).lines()[0]
+    == "Holm  █×" + "█".repeat(78)
 }

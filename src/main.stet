@@ -125,9 +125,9 @@ fn check(world: World) {
 fn chart(world: World, format: Format) {
   timelines = timeline.read_all(world)
   io.write_stdout(match format {
-    :text => chart_text.draw(timelines, world.plan.seasons, world.plan.first_stocked())
+    :text => chart_text.draw(world.plan, timelines)
     :csv => chart_csv.write(timelines)
-    :svg => chart_svg.draw(timelines, world.plan.seasons, world.plan.first_stocked())
+    :svg => chart_svg.draw(world.plan, timelines)
   })
 }
 

@@ -1,6 +1,13 @@
 // Values that the tests of several modules share.
 import codec
+import ./plan { Plan }
+import ./plan_text
 import ./timeline { Census, Timeline }
+
+// A plan with founders, for a chart of made-up timelines.
+pub fn plan_of(seasons: Int) -> Plan {
+  plan_text.parse("seed 1\nseasons {seasons}\nisland Holm 8 1")
+}
 
 pub fn timeline_of(populations: [Size], name: Str = "Holm") -> Timeline {
   Timeline { name, room: 8, seasons: populations.map(population => Census { population }) }

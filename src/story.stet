@@ -22,8 +22,8 @@ pub data Story {
   // All the voles at the end of each season, from season 0. It stops early if there are none, and
   // no release is to come.
   voles: List<Int>,
-  counts_from: Season = 0,  // the first season in which the run can be lost
-  occupied: Int,            // how many islands have voles at the end
+  first_stocked: Season = 0,  // the plan's, before which the run can't be lost
+  occupied: Int,              // how many islands have voles at the end
   tallies: List<Tally>,
 }
 
@@ -42,7 +42,7 @@ pub fn play(plan: Plan) -> Story {
 
   Story {
     voles,
-    counts_from: plan.first_stocked(),
+    first_stocked: plan.first_stocked(),
     occupied: watches.count(watch => watch.is_occupied),
     tallies: watches.map(watch => watch.tally),
   }
@@ -52,12 +52,12 @@ fn count_voles(islands: [Island]) -> Int { islands.sum(island => island.resident
 
 pub fn Story.lost_in(self, floor: Int) -> Int? {
   claim if result is some(season) {
-    @counts_from <= season < @voles.size and @voles[season] < floor and @lasts(season - 1, floor)
+    @first_stocked <= season < @voles.size and @voles[season] < floor and @lasts(season - 1, floor)
   } else {
-    every at in @counts_from..@voles.size { @voles[at] >= floor }
+    every at in @first_stocked..@voles.size { @voles[at] >= floor }
   }
 
-  for season in @counts_from..@voles.size {
+  for season in @first_stocked..@voles.size {
     if @voles[season] < floor { return season }
   }
 
@@ -66,7 +66,7 @@ pub fn Story.lost_in(self, floor: Int) -> Int? {
 
 // Whether no season that counts, up to this one, ended with fewer voles than the floor.
 pub spec fn Story.lasts(self, season: Int, floor: Int) -> Bool {
-  every at, voles in @voles { at < @counts_from or at > season or voles >= floor }
+  every at, voles in @voles { at < @first_stocked or at > season or voles >= floor }
 }
 
 // Keeps an island's tally as the seasons go by. A Timeline of each would take gigabytes in the

@@ -1,6 +1,7 @@
 // An island's history as a count for each season, and the extinctions and recolonizations in it.
 import ./history
 import ./island { Chapter }
+import ./plan { Plan }
 import ./snapshot { Snapshot }
 import ./world { World }
 
@@ -110,9 +111,10 @@ pub fn Timeline.turnings(self) -> List<Turning> {
 }
 
 // Answers the ecologist's question, as far as every island has got.
-pub fn verdict(timelines: [Timeline], planned_seasons: Int, first_stocked: Int) -> Text {
+pub fn verdict(plan: Plan, timelines: [Timeline]) -> Text {
   latest =
     (timelines.map(timeline => timeline.seasons.size).min() else panic("a plan has an island")) - 1
+  first_stocked = plan.first_stocked()
   if latest < first_stocked {
     return "No voles by season {latest}. The first release is in season {first_stocked}."
   }
@@ -123,10 +125,10 @@ pub fn verdict(timelines: [Timeline], planned_seasons: Int, first_stocked: Int) 
 
   voles = timelines.sum(timeline => timeline.seasons[latest].population).with_noun("vole", "voles")
   occupied = timelines.count(timeline => timeline.seasons[latest].population > 0)
-  when = if latest == planned_seasons {
+  when = if latest == plan.seasons {
     "survived to season {latest}"
   } else {
-    "is alive at season {latest} of {planned_seasons}"
+    "is alive at season {latest} of {plan.seasons}"
   }
 
   "The vole {when}, with {voles} on {occupied.with_commas()} of {timelines.size.with_noun("island", "islands")}."
