@@ -8,8 +8,8 @@ import ./story { Story, Tally }
 pub type Runs = Int where 1 <= it <= 100_000
 pub type Floor = Int where it >= 1
 
-// How one run turned out. `voles` and `occupied` are as of the last season.
-pub data Outcome { seed: Int, lost_in: Int?, voles: Int, occupied: Int }
+// How one run turned out. `voles` and `islands_occupied` are as of the last season.
+pub data Outcome { seed: Int, lost_in: Int?, voles: Int, islands_occupied: Int }
 
 // Has an outcome for each seed, in rising order, and a tally for each island.
 pub data Forecast { outcomes: List<Outcome>, tallies: List<Tally> }
@@ -51,7 +51,7 @@ pub fn play_without(plan: Plan, loss: Loss, runs: Runs, floor: Floor) -> Forecas
 
   if loss.strike_from(plan) is some(rest) { return play(rest, runs, floor) }
   outcomes = List.filled_by(runs, index => {
-    Outcome { seed: plan.seed + index, lost_in: 0, voles: 0, occupied: 0 }
+    Outcome { seed: plan.seed + index, lost_in: 0, voles: 0, islands_occupied: 0 }
   })
 
   Forecast { outcomes, tallies: [] }
@@ -59,7 +59,7 @@ pub fn play_without(plan: Plan, loss: Loss, runs: Runs, floor: Floor) -> Forecas
 
 fn outcome(seed: Int, told: Story, floor: Floor) -> Outcome {
   voles = told.voles.last() else panic("a story has a season 0")
-  Outcome { seed, lost_in: told.lost_in(floor), voles, occupied: told.occupied }
+  Outcome { seed, lost_in: told.lost_in(floor), voles, islands_occupied: told.islands_occupied }
 }
 
 // The runs that weren't lost in this season or an earlier one.

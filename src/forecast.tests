@@ -9,7 +9,7 @@ fn model_outcome(plan: Plan, floor: Floor) -> Outcome {
     seed: plan.seed,
     lost_in: seasons[first..].find_where(voles => voles.sum() < floor).map(later => first + later),
     voles: seasons[plan.seasons].sum(),
-    occupied: seasons[plan.seasons].count(population => population > 0),
+    islands_occupied: seasons[plan.seasons].count(population => population > 0),
   }
 }
 
@@ -32,7 +32,7 @@ test "no run is dropped or repeated between batches" {
 
   tallies = plans.map(seeded => story.play(seeded).tallies[1])
   expect forecast.tallies[1] == Tally {
-    occupied: tallies.sum(tally => tally.occupied),
+    seasons_occupied: tallies.sum(tally => tally.seasons_occupied),
     died_out: tallies.sum(tally => tally.died_out),
     colonized: tallies.sum(tally => tally.colonized),
     bred: tallies.sum(tally => tally.bred),
@@ -51,8 +51,13 @@ test "no more runs last to a later season, or above a higher floor" (seed: Int) 
 
 test "a run has only lasted to the seasons before its loss, and a tie goes to the lower seed" {
   losses: List<Int?> = [5, none, 3, 3]
-  outcomes =
-    List.filled_by(4, seed => Outcome { seed, lost_in: losses[seed], voles: 0, occupied: 0 })
+  outcomes = List.filled_by(4, seed => Outcome {
+    seed,
+    lost_in: losses[seed],
+    voles: 0,
+    islands_occupied: 0,
+  })
+
   forecast = Forecast { outcomes, tallies: [] }
   expect [2, 3, 4, 5].map(season => forecast.lasted(season).part) == [4, 2, 2, 1]
   expect forecast.lost_soonest() == (3, 2)

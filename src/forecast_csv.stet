@@ -9,7 +9,7 @@ pub fn rows(without: Str, forecast: Forecast) -> Text {
   var writer = csv.Writer.for_programs(',', :lf)
   for run in forecast.outcomes {
     lost_in = run.lost_in.map(season => "{season}") else ""
-    writer.write_row([without, "{run.seed}", lost_in, "{run.voles}", "{run.occupied}"])
+    writer.write_row([without, "{run.seed}", lost_in, "{run.voles}", "{run.islands_occupied}"])
   }
 
   writer.take_text()

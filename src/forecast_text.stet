@@ -51,7 +51,7 @@ fn chances(heading: Str, alignment: unicode.Align, labeled: [(Text, Share)]) -> 
 fn islands(plan: Plan, forecast: Forecast) -> Text {
   var rows: List<List<Text>> = [["ISLAND", "OCCUPIED", "DIED OUT", "COLONIZED", "BRED"]]
   for id, tally in forecast.tallies {
-    occupied = Share { part: tally.occupied, whole: forecast.outcomes.size * plan.seasons }
+    occupied = Share { part: tally.seasons_occupied, whole: forecast.outcomes.size * plan.seasons }
     rows.push([
       plan.name(id),
       "{occupied.percentage()}",

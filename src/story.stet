@@ -5,14 +5,14 @@ import ./plan { Plan, Season }
 
 // One island's fortunes, in one run or added up over many.
 pub data Tally {
-  occupied: Int = 0,  // seasons, from season 1, that ended with a vole there
+  seasons_occupied: Int = 0,  // those from season 1 that ended with a vole there
   died_out: Int = 0,
   colonized: Int = 0,  // recolonizations too
   bred: Int = 0,       // colonizations that were followed by a pup
 }
 
 pub fn Tally.add(edit self, other: Tally) {
-  @occupied += other.occupied
+  @seasons_occupied += other.seasons_occupied
   @died_out += other.died_out
   @colonized += other.colonized
   @bred += other.bred
@@ -23,7 +23,7 @@ pub data Story {
   // no release is to come.
   voles: List<Int>,
   first_stocked: Season = 0,  // the plan's, before which the run can't be lost
-  occupied: Int,              // how many islands have voles at the end
+  islands_occupied: Int,      // at the end
   tallies: List<Tally>,
 }
 
@@ -43,7 +43,7 @@ pub fn play(plan: Plan) -> Story {
   Story {
     voles,
     first_stocked: plan.first_stocked(),
-    occupied: watches.count(watch => watch.is_occupied),
+    islands_occupied: watches.count(watch => watch.is_occupied),
     tallies: watches.map(watch => watch.tally),
   }
 }
@@ -84,7 +84,7 @@ fn Watch.end_season(edit self, population: Size, pups: Size) {
   }
 
   is_occupied = population > 0
-  if is_occupied { @tally.occupied += 1 }
+  if is_occupied { @tally.seasons_occupied += 1 }
   if is_occupied != @is_occupied {
     if is_occupied { @tally.colonized += 1 } else { @tally.died_out += 1 }
     @awaits_pup = is_occupied

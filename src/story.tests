@@ -8,7 +8,7 @@ import ./timeline { Timeline }
 fn tally_from_chart(outcomes: [model.Outcome]) -> Tally {
   seasons = outcomes.map(outcome => outcome.census)
   turnings = Timeline { name: "", room: 0, seasons }.turnings()
-  var tally = Tally { occupied: seasons[1..].count(census => census.population > 0) }
+  var tally = Tally { seasons_occupied: seasons[1..].count(census => census.population > 0) }
   for index, turning in turnings {
     if turning.change is :extinction {
       tally.died_out += 1
@@ -31,7 +31,7 @@ fn expect_model_story(plan: Plan) {
 
   voles = seasons.map(islands => islands.sum(island => island.residents.size))
   expect story.voles + List.filled(voles.size - story.voles.size, 0) == voles
-  expect story.occupied == seasons[plan.seasons].count(island => island.residents.size > 0)
+  expect story.islands_occupied == seasons[plan.seasons].count(island => island.residents.size > 0)
 }
 
 test "a story has the model's voles, and the chart's extinctions and colonizations" (
@@ -71,17 +71,18 @@ fn tally_of(seasons: [(Size, Size)]) -> Tally {
 }
 
 test "founders aren't a colonization, and season 0 isn't counted as occupied" {
-  expect tally_of([(2, 0), (6, 4), (0, 0)]) == Tally { occupied: 1, died_out: 1 }
+  expect tally_of([(2, 0), (6, 4), (0, 0)]) == Tally { seasons_occupied: 1, died_out: 1 }
 }
 
 test "a colony has bred once, however many litters it has" {
-  expect tally_of([(0, 0), (2, 0), (5, 3), (8, 3)]) == Tally { occupied: 3, colonized: 1, bred: 1 }
+  expect tally_of([(0, 0), (2, 0), (5, 3), (8, 3)])
+    == Tally { seasons_occupied: 3, colonized: 1, bred: 1 }
 }
 
 test "a pup counts in the season that its colony dies out, but not for an earlier colony" {
   expect tally_of([(0, 0), (2, 0), (0, 3)]).bred == 1
   expect tally_of([(0, 0), (1, 0), (0, 0), (2, 0), (5, 3)])
-    == Tally { occupied: 3, died_out: 1, colonized: 2, bred: 1 }
+    == Tally { seasons_occupied: 3, died_out: 1, colonized: 2, bred: 1 }
 }
 
 test "a released pair's pups count as breeding, and a second release doesn't" {
@@ -95,7 +96,7 @@ test "a released pair's pups count as breeding, and a second release doesn't" {
     release A 1 {voles}
     release A 2 1
     """)
-  expect play(plan).tallies == [Tally { occupied: 3, colonized: 1, bred }]
+  expect play(plan).tallies == [Tally { seasons_occupied: 3, colonized: 1, bred }]
 }
 
 test "a story with no voles left goes on to its last release, and stays lost" {
@@ -105,7 +106,7 @@ test "a story with no voles left goes on to its last release, and stays lost" {
 }
 
 test "a run is lost in the first season below the floor, even if the voles recover" {
-  story = Story { voles: [5, 6, 4, 9, 3, 9], occupied: 1, tallies: [] }
+  story = Story { voles: [5, 6, 4, 9, 3, 9], islands_occupied: 1, tallies: [] }
   expect story.lost_in(3) is none
   expect story.lost_in(4) == 4
   expect story.lost_in(5) == 2
