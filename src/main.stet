@@ -3,6 +3,7 @@ import cli
 import io
 import system
 import ./audit { Audit, Discrepancy }
+import ./chance { Share }
 import ./chart_csv
 import ./chart_svg
 import ./chart_text
@@ -139,25 +140,29 @@ fn print_forecast(plan: Plan, options: Forecast) {
     fail Refusal { message: "{runs} runs would pass the largest seed, which is {Int.max_value()}" }
   }
 
-  losses = if options.losses { loss.all(plan) } else { [] }
   whole = forecast.play(plan, runs, floor)
-  match options.format {
-    :text => {
-      io.write_stdout(forecast_text.report(plan, floor, whole))
-      lasted = losses.map(lost => {
-        (lost.label(plan), forecast.play_without(plan, lost, runs, floor).lasted(plan.seasons))
-      })
+  io.write_stdout(match options.format {
+    :text => forecast_text.report(plan, floor, whole)
+    :csv => forecast_csv.header + forecast_csv.rows("", whole)
+  })
 
-      if options.losses { io.write_stdout(forecast_text.losses(lasted)) }
-    }
-    :csv => {
-      io.write_stdout(forecast_csv.header + forecast_csv.rows("", whole))
-      for lost in losses {
-        without = forecast.play_without(plan, lost, runs, floor)
-        io.write_stdout(forecast_csv.rows(lost.label(plan), without))
-      }
+  if options.losses { print_losses(plan, options) }
+}
+
+// The CSV is printed as each loss is played. The table is sorted, so it has to wait for them all.
+fn print_losses(plan: Plan, options: Forecast) {
+  require forecast.has_seeds_for(plan, options.runs)
+
+  var lasted = List<(Text, Share)>()
+  for lost in loss.all(plan) {
+    without = forecast.play_without(plan, lost, options.runs, options.floor)
+    match options.format {
+      :text => lasted.push((lost.label(plan), without.lasted(plan.seasons)))
+      :csv => io.write_stdout(forecast_csv.rows(lost.label(plan), without))
     }
   }
+
+  if options.format is :text { io.write_stdout(forecast_text.losses(lasted)) }
 }
 
 fn perform(command: Command) {
