@@ -3,13 +3,19 @@ import bytes { Bytes }
 
 // These limits keep every offset in the world file within 62 bits.
 pub const max_islands = 1000
-pub type IslandId = Int where 0 <= it < max_islands  // An island's position in the plan.
-pub type Room = Int where 1 <= it <= 100_000
-pub type Season = Int where 0 <= it <= 100_000  // Season 0 is when the founders are released.
+pub const max_room = 100_000
+pub const max_seasons = 100_000
 
-pub type Batch = Int where 1 <= it <= 100_000  // How many voles a release asks for.
-pub type Meters = Int where 1 <= it <= 40_000_000
-pub type Percent = Int where 0 <= it <= 100
+pub const max_batch = 100_000
+pub const max_meters = 40_000_000
+pub const max_percent = 100
+
+pub type IslandId = Int where 0 <= it < max_islands  // An island's position in the plan.
+pub type Room = Int where 1 <= it <= max_room
+pub type Season = Int where 0 <= it <= max_seasons  // Season 0 is when the founders are released.
+pub type Batch = Int where 1 <= it <= max_batch     // How many voles a release asks for.
+pub type Meters = Int where 1 <= it <= max_meters
+pub type Percent = Int where 0 <= it <= max_percent
 pub type Name = Text where is_name(it)
 
 pub data Site { name: Name, room: Room, founders: Size, releases: Map<Season, Batch> = Map() }

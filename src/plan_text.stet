@@ -1,5 +1,5 @@
 // Reads a plan from the text that the ecologist writes. README.md describes the format.
-import ./plan { Biology, IslandId, Meters, Plan, Route, Site, is_name, max_islands }
+import ./plan { Biology, IslandId, Meters, Percent, Plan, Route, Site, is_name }
 
 // `line` is none if the mistake is something that's missing.
 pub data Mistake { line: Int?, message: Text }
@@ -70,11 +70,11 @@ fn Draft.set(edit self, name: Str, value: Str) {
   @settings.add(name)
   match name {
     "seed" => @seed = number(name, value, 0, Int.max_value())
-    "seasons" => @seasons = number(name, value, 1, 100_000)
-    "survival" => @biology.survival = number(name, value, 0, 100)
-    "fertility" => @biology.fertility = number(name, value, 0, 100)
-    "wanderlust" => @biology.wanderlust = number(name, value, 0, 100)
-    "storms" => @biology.storms = number(name, value, 0, 100)
+    "seasons" => @seasons = number(name, value, 1, plan.max_seasons)
+    "survival" => @biology.survival = percent(name, value)
+    "fertility" => @biology.fertility = percent(name, value)
+    "wanderlust" => @biology.wanderlust = percent(name, value)
+    "storms" => @biology.storms = percent(name, value)
     "range" => @biology.range = distance(name, value)
     else => fail bad("there's no setting called {name}")
   }
@@ -86,8 +86,8 @@ fn Draft.add_island(edit self, name: Str, room_text: Str, founders_text: Str) {
   }
 
   if @sites.any(site => site.name == name) { fail bad("there are two islands called {name}") }
-  if @sites.size >= max_islands { fail bad("there can be at most {max_islands} islands") }
-  room = number("the room", room_text, 1, 100_000)
+  if @sites.size >= plan.max_islands { fail bad("there can be at most {plan.max_islands} islands") }
+  room = number("the room", room_text, 1, plan.max_room)
   founders = number("the number of voles", founders_text, 0, room)
   @sites.push(Site { name, room, founders })
 }
@@ -103,11 +103,11 @@ fn Draft.add_route(edit self, from_name: Str, to_name: Str, meters: Str) {
 
 fn Draft.add_release(edit self, line: Int, name: Str, season_text: Str, voles: Str) {
   id = @find(name)
-  season = number("the season", season_text, 1, @seasons else 100_000)
+  season = number("the season", season_text, 1, @seasons else plan.max_seasons)
   if @seasons is none { @unchecked.push((line, season)) }
   edit releases = @sites[id].releases
   if releases.has(season) { fail bad("{name} already has a release in season {season}") }
-  releases[season] = number("the number of voles", voles, 1, 100_000)
+  releases[season] = number("the number of voles", voles, 1, plan.max_batch)
 }
 
 fn Draft.find(self, name: Str) -> IslandId {
@@ -115,7 +115,8 @@ fn Draft.find(self, name: Str) -> IslandId {
     else fail bad("no island above this line is called {name}")
 }
 
-fn distance(what: Str, text: Str) -> Meters { number(what, text, 1, 40_000_000) }
+fn distance(what: Str, text: Str) -> Meters { number(what, text, 1, plan.max_meters) }
+fn percent(what: Str, text: Str) -> Percent { number(what, text, 0, plan.max_percent) }
 
 fn number(what: Str, text: Str, low: Int, high: Int) -> Int {
   claim if succeeds { low <= result <= high }

@@ -1,4 +1,4 @@
-import ./plan { Neighbor }
+import ./plan { Neighbor, max_islands }
 
 const start = "seed 1\nseasons 4\nisland A 10 5\nisland B 10 0\n"
 
