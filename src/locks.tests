@@ -1,15 +1,7 @@
-import io
 import system { FakeDisk }
-import ./plan_text
+import ./stand_ins { two_processes }
 
 with Fs, Disk, FileInfo, FileControl = FakeDisk.new()
-
-// Locks belong to an open file, so two of these stand for two processes.
-fn two_processes() -> (World, World) {
-  sites = "island A 1 0\nisland B 1 0\nisland C 1 0\nisland D 1 0"
-  world.create("w", plan_text.parse("seed 1\nseasons 1\n{sites}"))
-  (World.of(io.open_to_write("w")), World.of(io.open_to_write("w")))
-}
 
 fn with_regions(world: World, id: IslandId, partner: IslandId, work: fn()) {
   lock_pair(world, id, partner)

@@ -13,6 +13,7 @@ import ./lockstep
 import ./model
 import ./plan { IslandId }
 import ./samples
+import ./stand_ins { save_beginning, save_landing, save_seeing_off }
 
 const plan_source = """
   seed 3
@@ -58,25 +59,6 @@ fn start(name: Str) -> HostProcess { start_command("run w {name}") }
 // Runs these islands side by side, and expects them all to finish.
 fn run_to_end(names: [Str]) {
   for process in names.map(name => start(name)) { expect process.wait_for_exit(10m) == 0 }
-}
-
-// These each make one save, as an island that's killed just afterward would.
-fn save_beginning(world: World, id: IslandId) {
-  var island = world.load(id).island
-  chapter = island.begin_season(world.plan)
-  world.save(world.load(id), island, chapter)
-}
-
-fn save_landing(world: World, id: IslandId, from: IslandId) {
-  var island = world.load(id).island
-  chapter = island.receive(world.plan, world.load(from).island, world.plan.distance(id, from))
-  world.save(world.load(id), island, chapter)
-}
-
-fn save_seeing_off(world: World, id: IslandId, to: IslandId) {
-  var island = world.load(id).island
-  island.see_off(world.load(to).island)
-  world.save(world.load(id), island, none)
 }
 
 fn expect_every_vole_in_one_place() {

@@ -4,6 +4,7 @@ import ./history
 import ./identity { Unreadable }
 import ./island { Island }
 import ./plan_text
+import ./stand_ins { save_beginning, save_landing, save_seeing_off }
 
 with Fs, Disk, FileInfo, FileControl = FakeDisk.new()
 
@@ -17,20 +18,14 @@ fn two_islands() -> World {
 // Makes one save, as the first island that needn't wait. Returns false if both have finished.
 fn World.take_a_step(self) -> Bool {
   for id in 0..2 {
-    (own, other) = (@load(id), @load(1 - id).island)
-    var island = copy own.island
-    step = island.next_step(@plan) else continue
-    if step is not :begin_season and island.must_wait_for(other) { continue }
-    chapter = match step {
-      :begin_season => some(island.begin_season(@plan))
-      :receive(_) => some(island.receive(@plan, other, @plan.distance(island.id, other.id)))
-      :see_off(_) => {
-        island.see_off(other)
-        none
-      }
+    island = @load(id).island
+    match island.next_step(@plan) else continue {
+      :begin_season => save_beginning(self, id)
+      :receive(other) | :see_off(other) if island.must_wait_for(@load(other).island) => continue
+      :receive(from) => save_landing(self, id, from)
+      :see_off(to) => save_seeing_off(self, id, to)
     }
 
-    @save(own, island, chapter)
     return true
   }
 

@@ -1,14 +1,7 @@
 import system { FakeDisk }
-import ./plan_text
+import ./stand_ins { two_processes }
 
 with Fs, Disk, FileInfo, FileControl = FakeDisk.new()
-
-// Locks belong to an open file, so two of these stand for two processes.
-fn two_processes() -> (World, World) {
-  sites = "island A 1 0\nisland B 1 0\nisland C 1 0"
-  world.create("w", plan_text.parse("seed 1\nseasons 1\n{sites}"))
-  (World.open_to_run("w"), World.open_to_run("w"))
-}
 
 // Returns what the island has to say after failing to lock B's region, this long into its wait.
 fn Wait.fail_to_lock_b(edit self, world: World, waited: Duration) -> Text {

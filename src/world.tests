@@ -4,6 +4,7 @@ import ./ecology { Ashore, Landing, Migrant, Vole }
 import ./island { Event }
 import ./plan_text
 import ./seal { Seal }
+import ./stand_ins { save_beginning }
 
 with Fs, Disk, FileInfo, FileControl = FakeDisk.new()
 
@@ -16,18 +17,12 @@ fn new_world() -> World {
   World.of(io.open_to_write("w", create: false))
 }
 
-fn World.begin_season(self, id: IslandId) -> Island {
-  saved = @load(id)
-  var island = saved.island
-  chapter = island.begin_season(@plan)
-  @save(saved, island, chapter)
-  island
-}
-
 test "a new world has its founders, and a saved state replaces only its own island's" {
   world = new_world()
-  expect world.load(0).island.residents.size == 6
-  island = world.begin_season(0)
+  var island = world.load(0).island
+  expect island.residents.size == 6
+  _ = island.begin_season(world.plan)
+  save_beginning(world, 0)
   expect world.load(0).island == island and world.load(0).revision == 1
   expect world.load(1).revision == 0
 }
@@ -35,7 +30,7 @@ test "a new world has its founders, and a saved state replaces only its own isla
 test "a slot that was cut short at any byte leaves the earlier state" {
   world = new_world()
   before = world.load(0)
-  _ = world.begin_season(0)
+  save_beginning(world, 0)
   size = world.identity.seal.wrap(bytes.encode(world.load(0))).size
   for kept in reverse 0..size {
     at = world.regions[0].slot(1) + kept
@@ -55,7 +50,9 @@ test "another world's save is never taken for a torn one, wherever it falls" {
   room = 50 * each(14..26)
   create("w", plan_text.parse("seed 1\nseasons 1\nisland A 1000 1000"))
   create("x", plan_text.parse("seed 1\nseasons 1\nisland B {room} {room}"))
-  latest = World.open_to_run("x").begin_season(0)
+  save_beginning(World.open_to_run("x"), 0)
+  latest = World.open_to_read("x").load(0).island
+  expect latest.season == 1
 
   stale = World.open_to_run("w")
   saved = stale.load(0)
