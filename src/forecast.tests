@@ -15,8 +15,8 @@ fn model_outcome(plan: Plan, floor: Floor) -> Outcome {
 
 test "each run turns out as the model does with its seed" (seed: Int) {
   var rng = random.new(seed)
-  (plain, runs, floor) = (model.random_plan(edit rng), rng.between(1, 5), rng.between(1, 15))
-  stocked = each(plain, model.with_releases(edit rng, plain))
+  stocked = model.plan_with_or_without_releases(edit rng)
+  (runs, floor) = (rng.between(1, 5), rng.between(1, 15))
   plan = each(stocked, model.without_founders(stocked))
   expect play(plan, runs, floor).outcomes
     == List.filled_by(runs, index => model_outcome(Plan { ..plan, seed: plan.seed + index }, floor))

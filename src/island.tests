@@ -78,14 +78,12 @@ fn run_in_any_order(edit rng: random.Rng, plan: Plan) {
 
 test "in any order, with crashes, each vole is in one place and the story is the same" (seed: Int) {
   var rng = random.new(seed)
-  plain = model.random_plan(edit rng)
-  plan = each(plain, model.with_releases(edit rng, plain))
+  plan = model.plan_with_or_without_releases(edit rng)
   run_in_any_order(edit rng, plan)
 }
 
 test "so it is for any seed and any biology" (seed: Int, biology: Biology) {
   var rng = random.new(seed)
-  plain = model.random_plan(edit rng)
-  plan = each(plain, model.with_releases(edit rng, plain))
+  plan = model.plan_with_or_without_releases(edit rng)
   run_in_any_order(edit rng, Plan { ..plan, seed, biology })
 }

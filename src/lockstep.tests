@@ -7,8 +7,7 @@ test "islands in lockstep end each season with the model's voles, and none at se
   biology: Biology,
 ) {
   var rng = random.new(seed)
-  plain = model.random_plan(edit rng)
-  restless = each(plain, model.with_releases(edit rng, plain))
+  restless = model.plan_with_or_without_releases(edit rng)
   plan = each(restless, Plan { ..restless, seed, biology })
   var islands = found(plan)
   for season, outcomes in model.story(plan) {
@@ -20,8 +19,7 @@ test "islands in lockstep end each season with the model's voles, and none at se
 
 test "a release changes nothing in any earlier season" (seed: Int, batch: plan.Batch) {
   var rng = random.new(seed)
-  plain = model.random_plan(edit rng)
-  before = each(plain, model.with_releases(edit rng, plain))
+  before = model.plan_with_or_without_releases(edit rng)
   (id, season) = (rng.below(before.sites.size), rng.between(1, before.seasons))
   var after = copy before
   after.sites[id].releases[season] = batch

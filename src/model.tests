@@ -142,7 +142,7 @@ fn Island.land(edit self, plan: Plan, season: Int, from: Int, meters: Int, swimm
 }
 
 // Returns a few small islands with restless voles. The routes may form rings, or leave islands out.
-pub fn random_plan(edit rng: random.Rng) -> Plan {
+pub fn random_plan(edit rng: random.Rng, most_seasons: Int = 9) -> Plan {
   var sites = List<Site>(), routes = List<Route>()
   for id in 0..rng.between(1, 6) {
     room = rng.between(1, 12)
@@ -156,7 +156,7 @@ pub fn random_plan(edit rng: random.Rng) -> Plan {
 
   Plan {
     seed: rng.below(1000),
-    seasons: rng.between(1, 9),
+    seasons: rng.between(1, most_seasons),
     biology: Biology { wanderlust: 70 },
     sites,
     routes,
@@ -173,6 +173,12 @@ pub fn with_releases(edit rng: random.Rng, take plan: Plan) -> Plan {
   }
 
   stocked
+}
+
+// A test that calls this runs twice: with a random plan, and with releases added to it.
+pub fn plan_with_or_without_releases(edit rng: random.Rng, most_seasons: Int = 9) -> Plan {
+  plain = random_plan(edit rng, most_seasons)
+  each(plain, with_releases(edit rng, plain))
 }
 
 // Returns the plan with every island empty at first.

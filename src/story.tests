@@ -39,8 +39,7 @@ test "a story has the model's voles, and the chart's extinctions and colonizatio
   biology: Biology,
 ) {
   var rng = random.new(seed)
-  plain = Plan { ..model.random_plan(edit rng), seasons: rng.between(1, 30) }
-  restless = each(plain, model.with_releases(edit rng, plain))
+  restless = model.plan_with_or_without_releases(edit rng, most_seasons: 30)
   expect_model_story(each(restless, Plan { ..restless, seed, biology }))
 }
 
