@@ -1,6 +1,6 @@
 import ./samples { plan_of, timeline_of }
 
-test "each island has a row, and a list of its turnings" {
+test "a text chart has a row for each island, and a list of its turnings" {
   expect draw(plan_of(seasons: 5), [
     timeline_of([4, 8, 1, 0, 0, 3]),
     timeline_of([1, 1, 2, 4, 6, 7], "Å"),

@@ -82,7 +82,10 @@ test "in any order, with crashes, each vole is in one place and the story is the
   run_in_any_order(edit rng, plan)
 }
 
-test "so it is for any seed and any biology" (seed: Int, biology: Biology) {
+test "for any seed and biology, each vole is in one place and no order or crash changes the story" (
+  seed: Int,
+  biology: Biology,
+) {
   var rng = random.new(seed)
   plan = model.plan_with_or_without_releases(edit rng)
   run_in_any_order(edit rng, Plan { ..plan, seed, biology })

@@ -86,7 +86,7 @@ test "islands that run at once tell the model's story, however they're scheduled
   })
 }
 
-test "they end in just the states that they do in lockstep" with scenarios {
+test "islands that run at once end in just the states that they do in lockstep" with scenarios {
   source = "{plan_source}\nroute C A 100"
   with_world(source, () => {
     simulate(only: [], () => run_to_end(["C", "A", "B"]))
@@ -228,7 +228,7 @@ test "islands that take turns with a region aren't blamed one by one" with scena
   })
 }
 
-test "a second process takes over if the first one goes within a second" with scenarios {
+test "a second process takes over an island if the first one goes within a second" with scenarios {
   with_world(short_plan, () => {
     first = start("A")
     wait(1s)
@@ -276,7 +276,7 @@ test "an island doesn't say that it's waiting for a neighbor that has done its p
   })
 }
 
-test "nor for one that does its part during the wait" with scenarios {
+test "an island stops naming a neighbor that does its part during the wait" with scenarios {
   with_world(() => {
     b = start("B")
     wait(2s)
@@ -363,7 +363,8 @@ test "an island names just those missing neighbors that have yet to land its mig
   expect_missing_named([each(Stage.all), each(Stage.all), each(Stage.all)], 0, :nobody)
 }
 
-test "it names them whoever has its own region or its partner's locked" with scenarios {
+test "an island names its missing neighbors whoever has its own region or its partner's locked"
+    with scenarios {
   expect_missing_named(
     [each(Stage.all), each(Stage.all), :not_begun],
     each(0, 1),
@@ -421,7 +422,7 @@ test "an island whose season is ended for it during a wait doesn't say that it's
   })
 }
 
-test "however far its neighbor gets during a wait, and whoever locks it out, it names only others"
+test "an island never names itself, however far its neighbor gets and whoever locks it out"
     with scenarios {
   (stage, is_running) = (each(Stage.all), each(true, false))
   (region, blocker) = (each(0, 1), each(Blocker.all))
@@ -480,7 +481,7 @@ test "status and voles show an island that's waiting, with its migrants at sea" 
   })
 }
 
-test "a reader that goes away ends the tool quietly" with scenarios {
+test "a command ends quietly if its output is closed" with scenarios {
   with_world(() => {
     process = start_command("voles w")
     process.close_output()
@@ -504,7 +505,8 @@ test "every vole is in one place whenever the running islands are checked" with 
   with_world(() => check_while_running(["A", "B", "C"]))
 }
 
-test "so it is in a run that's short enough to try in many orders" with scenarios {
+test "every vole is in one place at each check of a run that's short enough to try in many orders"
+    with scenarios {
   with_world(short_plan, () => check_while_running(["A", "B"]))
 }
 
@@ -743,7 +745,7 @@ test "a chapter that's whole, but of the wrong season, is damage" with scenarios
   })
 }
 
-test "the CSV has a row for each island and season" with scenarios {
+test "a chart's CSV has a row for each island and season" with scenarios {
   with_world(exodus_plan, () => {
     run_to_end(["A", "B"])
     expect run_command("chart w --format csv").stdout == """
@@ -767,7 +769,8 @@ test "an island stops if its world file is removed" with scenarios {
   })
 }
 
-test "so does one that's waiting, for a neighbor that can now never come" with scenarios {
+test "a waiting island stops if its world file is removed, since its neighbor can never come"
+    with scenarios {
   with_world(short_plan, () => {
     a = start("A")
     wait(100ms)
@@ -907,7 +910,8 @@ fn expect_copy_or_further_on() {
   })
 }
 
-test "so does any world, at any point in a crossing, and no island is left waiting" with scenarios {
+test "any world that's copied in during a crossing tells its own story or is refused, and no island hangs"
+    with scenarios {
   set_time_limit(120s)
   (kinship, is_finished, operation) =
     (each(Kinship.all), each(false, true), each(after_opening..=50))
@@ -962,7 +966,7 @@ fn digest(bytes: [u8]) -> Text { codec.hex(sha256.sha256(bytes)) }
 
 // A world may be begun by one build and finished by another. So if this test fails, either undo the
 // change, or give header.stet a new `Format` along with the new values here.
-test "a file with this signature always has the same layout, and a seed the same story"
+test "a file of the current format always has the same layout, and a seed the same story"
     with scenarios {
   with_world(pinned_plan, () => {
     fresh = read_file_bytes("w") else panic("the world has been made")
@@ -993,7 +997,8 @@ test "a world from before there were releases still opens, and runs on to the sa
   })
 }
 
-test "so does one from before there were seals" with scenarios {
+test "a world from before there were seals still opens, and runs on to the same ending"
+    with scenarios {
   scenarios.run(main, autostart: false, files: [("w", samples.second_format_world())], () => {
     for command in readers { expect run_command(command).exit_code == 0 }
     run_to_end(["A", "B"])
@@ -1125,7 +1130,7 @@ test "a forecast gives the chance of lasting, by quarters, and each island's for
   expect_forecast(chain_plan, "--runs 20 --floor 50", CommandResult { stdout })
 }
 
-test "it has a hundred runs, repeats no quarter, and doesn't lose a run that's at the floor"
+test "a forecast has a hundred runs, repeats no quarter, and doesn't lose a run that's at the floor"
     with scenarios {
   source = "seed 0\nseasons 3\nsurvival 100\nfertility 0\nisland Holm 10 4\nisland Stack 5 0"
   stdout = """
@@ -1162,7 +1167,8 @@ test "a forecast refuses a bad plan, and seeds past the largest" with scenarios 
   )
 }
 
-test "runs or a floor out of range, or a chart's format, are a wrong command line" with scenarios {
+test "a forecast's runs or floor out of range, or a chart's format, are a wrong command line"
+    with scenarios {
   (option, value) = each(
     ("--runs", "0"),
     ("--runs", "100001"),
@@ -1232,7 +1238,8 @@ test "losses are listed with the fewest lasted first, and an island before a rou
   expect_forecast(stormy_plan, "--runs 16 --losses", CommandResult { stdout })
 }
 
-test "the CSV has the whole plan first, and then each loss in the plan's order" with scenarios {
+test "a forecast's CSV has the whole plan first, and then each loss in the plan's order"
+    with scenarios {
   stdout = """
     without,seed,lost_in,voles,islands
     ,1,,36,2
@@ -1360,7 +1367,7 @@ const late_releases_plan = """
   release Holm 2 4
   """
 
-test "its floor counts in the season of the earliest release" with scenarios {
+test "a reintroduction's floor counts in the season of the earliest release" with scenarios {
   stdout = """
     Seeds: 1 to 1
     Floor: 5

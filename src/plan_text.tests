@@ -73,7 +73,7 @@ test "a bad release is reported with its line" {
     and e == Mistake { line: 6, message: release.message }
 }
 
-test "so is one that only turns out to be too late when the seasons are set" {
+test "a release that turns out to be too late when the seasons are set is reported with its own line" {
   expect parse(
     "seed 1\nisland A 9 0\nrelease A 4 1\nrelease A 5 1\nrelease A 6 1\nseasons 4"
   ) fails e and e == Mistake { line: 4, message: BadRelease.too_late.message }

@@ -116,7 +116,7 @@ test "a copy whose regions are of any two instants loses and doubles no vole, or
   }
 }
 
-test "so it is with any slot spoiled at any instant" {
+test "a file with any slot spoiled at any instant loses and doubles no vole, or is refused" {
   run = record_a_run()
   at = World.open_to_read("w").regions[each(0..2)].slot(each(0..2)) + 9
   for instant in run {

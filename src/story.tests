@@ -43,7 +43,7 @@ test "a story has the model's voles, and the chart's extinctions and colonizatio
   expect_model_story(each(restless, Plan { ..restless, seed, biology }))
 }
 
-test "so it has where colonies come and go, and only some of them breed" {
+test "a story matches the model and the chart where colonies come and go, and only some breed" {
   plan = plan_text.parse("""
     seed 0
     seasons 100

@@ -175,7 +175,7 @@ test "a region holds the worst that every season could bring, whatever its neigh
     <= region.slot_size
 }
 
-test "so it does if a release fills the island again in every season" {
+test "a journal holds the worst case even if a release fills the island again in every season" {
   room = each(1, 300)
   var text = "seed 1\nseasons 40\nisland A {room} 0\n"
   for season in 1..=40 { text.add("release A {season} 100000\n") }
