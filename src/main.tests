@@ -1,6 +1,5 @@
 // These tests run the real main on a simulated machine.
 import codec
-import io
 import random
 import sha256
 import sim
@@ -15,7 +14,8 @@ import ./plan { IslandId }
 import ./samples
 import ./stand_ins { save_beginning, save_landing, save_seeing_off }
 
-const plan_source = """
+// Three islands in a row, with restless voles.
+pub const plan_source = """
   seed 3
   seasons 6
   wanderlust 70
@@ -26,16 +26,79 @@ const plan_source = """
   route B C 100
   """
 
+// It's short, so that the simulator can try a fault at every file operation. Voles cross both ways.
+pub const short_plan = """
+  seed 3
+  seasons 2
+  wanderlust 80
+  island A 12 10
+  island B 12 6
+  route A B 50
+  """
+
+// Both of A's voles leave for B, and settle there.
+pub const exodus_plan = """
+  seed 2
+  seasons 1
+  survival 100
+  wanderlust 100
+  island A 2 2
+  island B 900 1
+  route A B 1
+  """
+
+// Each command that only reads a world.
+pub const readers: List<Text> = ["status w", "voles w", "check w", "chart w", "life w A-1"]
+
+// Runs a test's commands on a machine that has the program and these files.
+pub fn with_files(files: [(Str, [u8])], scene: fn()) {
+  scenarios.run(main, autostart: false, files: files, scene)
+}
+
 // Runs a test's commands on a machine where this plan has been made into the world "w".
-fn with_world(source: Str = plan_source, scene: fn()) {
-  scenarios.run(main, autostart: false, files: [("plan", source.bytes)], () => {
+pub fn with_world(source: Str = plan_source, scene: fn()) {
+  with_files([("plan", source.bytes)], () => {
     expect run_command("new plan w") == CommandResult {}
     scene()
   })
 }
 
-fn refusal(message: Str) -> CommandResult {
+pub fn start(name: Str) -> HostProcess { start_command("run w {name}") }
+
+// Runs these islands side by side, and expects them all to finish.
+pub fn run_to_end(names: [Str]) {
+  for process in names.map(name => start(name)) { expect process.wait_for_exit(10m) == 0 }
+}
+
+pub fn refusal(message: Str) -> CommandResult {
   CommandResult { exit_code: 1, stderr: "islands: {message}\n" }
+}
+
+pub fn digest(bytes: [u8]) -> Text { codec.hex(sha256.sha256(bytes)) }
+
+pub fn expect_every_vole_in_one_place() {
+  result = run_command("check w")
+  expect result.stderr == "" and result.stdout.ends_with("each in exactly one place\n")
+}
+
+pub fn expect_model_ending() {
+  expect_every_vole_in_one_place()
+  main_host().run_function(() => {
+    world = World.open_to_read("w")
+    residents = List.filled_by(world.plan.sites.size, id => world.load(id).island.residents)
+    story = model.story(world.plan)
+    expect residents == story[world.plan.seasons].map(outcome => outcome.residents)
+    for id, island in timeline.read_all(world) {
+      expect island.seasons == story.map(season => season[id].census)
+    }
+  })
+}
+
+// Expects this of a forecast on a machine that has only the plan.
+pub fn expect_forecast(source: Str, options: Str, expected: CommandResult) {
+  with_files([("plan", source.bytes)], () => {
+    expect run_command("forecast plan {options}") == expected
+  })
 }
 
 test "new refuses a bad plan, and never replaces a file" with scenarios {
@@ -51,31 +114,6 @@ test "new refuses a bad plan, and never replaces a file" with scenarios {
       == refusal("line 4 of the plan: the season has to be a whole number from 1 to 4")
     expect read_file("x") is none
     expect run_command("new plan").exit_code == 2
-  })
-}
-
-fn start(name: Str) -> HostProcess { start_command("run w {name}") }
-
-// Runs these islands side by side, and expects them all to finish.
-fn run_to_end(names: [Str]) {
-  for process in names.map(name => start(name)) { expect process.wait_for_exit(10m) == 0 }
-}
-
-fn expect_every_vole_in_one_place() {
-  result = run_command("check w")
-  expect result.stderr == "" and result.stdout.ends_with("each in exactly one place\n")
-}
-
-fn expect_model_ending() {
-  expect_every_vole_in_one_place()
-  main_host().run_function(() => {
-    world = World.open_to_read("w")
-    residents = List.filled_by(world.plan.sites.size, id => world.load(id).island.residents)
-    story = model.story(world.plan)
-    expect residents == story[world.plan.seasons].map(outcome => outcome.residents)
-    for id, island in timeline.read_all(world) {
-      expect island.seasons == story.map(season => season[id].census)
-    }
   })
 }
 
@@ -522,16 +560,6 @@ test "check reports a damaged journal" with scenarios {
   })
 }
 
-// It's short, so that the simulator can try a fault at every file operation. Voles cross both ways.
-const short_plan = """
-  seed 3
-  seasons 2
-  wanderlust 80
-  island A 12 10
-  island B 12 6
-  route A B 50
-  """
-
 // Runs the short plan's islands until they finish or something stops them. One that's left waiting
 // for the other is killed.
 fn run_short_plan() -> [HostProcess; 2] {
@@ -617,17 +645,6 @@ test "a world that's interrupted as it's made is whole or is refused" with scena
   })
 }
 
-// Both of A's voles leave for B, and settle there.
-const exodus_plan = """
-  seed 2
-  seasons 1
-  survival 100
-  wanderlust 100
-  island A 2 2
-  island B 900 1
-  route A B 1
-  """
-
 test "a season isn't charted until its migrants have landed" with scenarios {
   with_world(exodus_plan, () => {
     _ = start("A")
@@ -654,8 +671,6 @@ test "an island whose migrants have nobody to land them says so, and its season 
       == ["A,0,2,2,0,0,0,0,0", "A,1,0,0,0,2,0,0,0", "B,0,1,1,0,0,0,0,0"]
   })
 }
-
-const readers: List<Text> = ["status w", "voles w", "check w", "chart w", "life w A-1"]
 
 test "a world that has lost a landing is refused, and not shown without those voles"
     with scenarios {
@@ -962,8 +977,6 @@ const pinned_plan = """
   route A C 700
   """
 
-fn digest(bytes: [u8]) -> Text { codec.hex(sha256.sha256(bytes)) }
-
 // A world may be begun by one build and finished by another. So if this test fails, either undo the
 // change, or give header.stet a new `Format` along with the new values here.
 test "a file of the current format always has the same layout, and a seed the same story"
@@ -987,7 +1000,7 @@ test "a file of the current format always has the same layout, and a seed the sa
 
 test "a world from before there were releases still opens, and runs on to the same ending"
     with scenarios {
-  scenarios.run(main, autostart: false, files: [("w", samples.first_format_world())], () => {
+  with_files([("w", samples.first_format_world())], () => {
     for command in readers { expect run_command(command).exit_code == 0 }
     expect run_command("voles w").stdout.contains("swimming from A to B")
     run_to_end(["A", "B"])
@@ -999,7 +1012,7 @@ test "a world from before there were releases still opens, and runs on to the sa
 
 test "a world from before there were seals still opens, and runs on to the same ending"
     with scenarios {
-  scenarios.run(main, autostart: false, files: [("w", samples.second_format_world())], () => {
+  with_files([("w", samples.second_format_world())], () => {
     for command in readers { expect run_command(command).exit_code == 0 }
     run_to_end(["A", "B"])
     expect main_host().run_function(() => World.open_to_read("w").plan)
@@ -1010,7 +1023,7 @@ test "a world from before there were seals still opens, and runs on to the same 
 
 test "an older world that's copied over another tells its own story, or is refused" with scenarios {
   operation = each(after_opening..=60)
-  scenarios.run(main, autostart: false, files: [("w", samples.second_format_world())], () => {
+  with_files([("w", samples.second_format_world())], () => {
     write_file("x", samples.first_format_world())
     expect copy_during("run w B", operation).0.exit_code() == 1
     expect_readers_to_see_copy_or_refuse()
@@ -1078,13 +1091,6 @@ test "a release that fills an island leaves no room for migrants, and the rest o
 test "a release is made just once, wherever a kill, a power cut or a failed write comes"
     with scenarios {
   with_world("{short_plan}\nrelease A 1 3\nrelease B 2 12", () => expect_to_outlast_faults())
-}
-
-// Expects this of a forecast on a machine that has only the plan.
-fn expect_forecast(source: Str, options: Str, expected: CommandResult) {
-  scenarios.run(main, autostart: false, files: [("plan", source.bytes)], () => {
-    expect run_command("forecast plan {options}") == expected
-  })
 }
 
 const chain_plan = """
@@ -1439,7 +1445,7 @@ test "a verdict awaits the first voles just until every island has got to them" 
   plan = if rng.chance(0.8) { model.without_founders(stocked) } else { stocked }
   reached = plan.sites.map(_ => rng.between(0, plan.seasons))
   (latest, first) = (reached.sorted()[0], model.first_season_with_voles(plan))
-  scenarios.run(main, autostart: false, () => {
+  with_files([], () => {
     main_host().run_function(() => {
       world.create("w", plan)
       for id, seasons in reached {
