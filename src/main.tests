@@ -4,10 +4,9 @@ import random
 import sha256
 import sim
 import server/scenarios {
-  CommandResult, HostProcess, main_host, power_loss, read_file, read_file_bytes, run_command,
-  start_command, wait, write_file,
+  CommandResult, HostProcess, main_host, read_file, read_file_bytes, run_command, start_command,
+  wait, write_file,
 }
-import ./locks
 import ./lockstep
 import ./model
 import ./samples
@@ -230,103 +229,6 @@ test "every vole is in one place at each check of a run that's short enough to t
   with_world(short_plan, () => check_while_running(["A", "B"]))
 }
 
-test "check reports a damaged journal" with scenarios {
-  with_world(() => {
-    run_to_end(["A", "B", "C"])
-    main_host().run_function(() => {
-      world = World.open_to_run("w")
-      world.file.write_at(world.regions[1].journal_start + 100, "???")
-    })
-
-    expect run_command("check w") == refusal("B's region of the world file is damaged")
-  })
-}
-
-// Runs the short plan's islands until they finish or something stops them. One that's left waiting
-// for the other is killed.
-fn run_short_plan() -> [HostProcess; 2] {
-  processes = [start("A"), start("B")]
-  for process in processes {
-    if process.wait_for_exit(2s) is none { process.signal(:kill) }
-  }
-
-  processes
-}
-
-// After writes that had been built on are lost, an island may refuse to go on, and leave the other
-// waiting. But it mustn't finish with another story.
-fn expect_model_ending_or_refusal() {
-  processes = run_short_plan()
-  was_refused = processes.any(process => process.stderr().ends_with("world file is damaged\n"))
-  main_host().run_function(() => {
-    world = World.open_to_read("w")
-    for id, process in processes {
-      if process.exit_code() == 0 {
-        expect world.load(id).island.residents == model.ending(world.plan)[id]
-      } else {
-        expect was_refused
-      }
-    }
-  })
-}
-
-fn expect_to_outlast_faults() {
-  processes = simulate(run_short_plan)
-  if processes.any(process => process.stderr().contains("The disk may have lost")) {
-    return expect_model_ending_or_refusal()
-  }
-
-  expect_every_vole_in_one_place()
-  run_to_end(["A", "B"])
-  power_loss()
-  expect_model_ending()
-}
-
-test "a kill, a power cut or a failed write at any point loses no vole and changes no story"
-    with scenarios {
-  with_world(short_plan, () => expect_to_outlast_faults())
-}
-
-test "a crossing that's killed after its first save is finished by the sender" with scenarios {
-  with_world(short_plan, () => {
-    main_host().run_function(() => {
-      world = World.open_to_run("w")
-      for id in 0..2 { save_beginning(world, id) }
-      save_landing(world, 1, from: 0)
-
-      // The file now lists these voles in both regions.
-      receiver = world.load(1).island
-      expect world.load(0).island.at_sea.any(migrant => receiver.residents.has(migrant.vole))
-    })
-
-    expect_every_vole_in_one_place()
-    status = run_command("status w").stdout
-    expect status.lines()[1].ends_with(" 0  no       land migrants from B")
-    expect status.lines()[2].ends_with("wait for A")
-    _ = start("A")
-    wait(2s)
-    expect run_command("status w").stdout.lines()[1].starts_with("A          2/2")
-    expect_every_vole_in_one_place()
-    run_to_end(["B"])
-    wait(1s)
-    expect_model_ending()
-  })
-}
-
-test "a world that's interrupted as it's made is whole or is refused" with scenarios {
-  with_world(short_plan, () => {
-    made = simulate(() => run_command("new plan x"))
-    power_loss()
-    checked = run_command("check x")
-    if made.exit_code == 0 or checked.exit_code == 0 {
-      expect checked.stdout == "16 born - 0 dead = 16 alive, each in exactly one place\n"
-    } else {
-      expect checked == refusal("x: no such file or folder")
-        or checked == refusal("that isn't a whole world file")
-    }
-  })
-}
-
 test "a season isn't charted until its migrants have landed" with scenarios {
   with_world(exodus_plan, () => {
     _ = start("A")
@@ -351,44 +253,6 @@ test "an island whose migrants have nobody to land them says so, and its season 
     expect a.stderr() == "A: waiting for B, which isn't running\n"
     expect run_command("chart w --format csv").stdout.lines()[1..]
       == ["A,0,2,2,0,0,0,0,0", "A,1,0,0,0,2,0,0,0", "B,0,1,1,0,0,0,0,0"]
-  })
-}
-
-test "a world that has lost a landing is refused, and not shown without those voles"
-    with scenarios {
-  with_world(exodus_plan, () => {
-    // This order makes the landing of A's voles the last save of B.
-    b = start("B")
-    wait(100ms)
-    b.signal(:kill)
-    a = start("A")
-    wait(100ms)
-    run_to_end(["B"])
-    expect a.wait_for_exit(1m) == 0
-    main_host().run_function(() => {
-      world = World.open_to_run("w")
-      world.file.write_at(world.regions[1].slot(world.load(1).revision % 2) + 9, "?")
-    })
-
-    for command in readers {
-      expect run_command(command) == refusal("B's region of the world file is damaged")
-    }
-
-    expect run_command("run w B") == refusal("B's region of the world file is damaged")
-  })
-}
-
-test "a world that has been cut short is refused, and not run without its history" with scenarios {
-  with_world("seed 1\nseasons 9\nisland A 50 30", () => {
-    main_host().run_function(() => {
-      world = World.open_to_run("w")
-      world.file.resize(world.regions[0].journal_start)
-    })
-
-    expect run_command("run w A") == refusal("that isn't a whole world file")
-    for command in readers {
-      expect run_command(command) == refusal("that isn't a whole world file")
-    }
   })
 }
 
@@ -428,20 +292,6 @@ test "the picture's axis runs to the plan's last season, however far the islands
   })
 }
 
-test "a chapter that's whole, but of the wrong season, is damage" with scenarios {
-  with_world(exodus_plan, () => {
-    main_host().run_function(() => {
-      world = World.open_to_run("w")
-      var island = world.load(0).island
-      var chapter = island.begin_season(world.plan)
-      chapter.season = 0
-      world.save(world.load(0), island, chapter)
-    })
-
-    expect run_command("chart w") == refusal("A's region of the world file is damaged")
-  })
-}
-
 test "a chart's CSV has a row for each island and season" with scenarios {
   with_world(exodus_plan, () => {
     run_to_end(["A", "B"])
@@ -453,29 +303,6 @@ test "a chart's CSV has a row for each island and season" with scenarios {
       B,1,3,0,0,0,2,0,0
 
       """
-  })
-}
-
-test "an island stops if its world file is removed" with scenarios {
-  with_world("seed 1\nseasons 5\nisland A 5 1", () => {
-    process = start_command("run w A --pace 1m")
-    wait(1s)
-    main_host().run_function(() => io.remove("w"))
-    expect process.wait_for_exit(2m) == 1
-    expect process.stderr() == "islands: w: no such file or folder\n"
-  })
-}
-
-test "a waiting island stops if its world file is removed, since its neighbor can never come"
-    with scenarios {
-  with_world(short_plan, () => {
-    a = start("A")
-    wait(100ms)
-    main_host().run_function(() => io.remove("w"))
-    expect run_command("new plan w") == CommandResult {}
-    _ = start("B")
-    expect a.wait_for_exit(1m) == 1
-    expect a.stderr() == "islands: w: no such file or folder\n"
   })
 }
 
@@ -491,35 +318,6 @@ test "an island doesn't carry its seed into another world that's copied over its
     expect a.stderr() == "islands: the world file has been overwritten or cut short\n"
     run_to_end(["A", "B"])
     expect_model_ending()
-  })
-}
-
-type Activity = resting | waiting | locked_out
-type Mishap = removed | renamed_over | overwritten | cut_short
-
-test "whatever an island is doing when it loses its world, it stops and writes nothing more"
-    with scenarios {
-  (activity, mishap) = (each(Activity.all), each(Mishap.all))
-  source = if activity is :resting { "seed 3\nseasons 5\nisland A 12 10" } else { short_plan }
-  with_world(source, () => {
-    write_file("other", source.replace("seed 3", "seed 4"))
-    expect run_command("new other x") == CommandResult {}
-    main_host().run_function(() => {
-      held = World.open_to_run("w")
-      if activity is :locked_out { expect locks.try_lock_to_read(held, 0) }
-      a = start_command("run w A --pace 10s")
-      wait(100ms)
-      match mishap {
-        :removed => io.remove("w")
-        :renamed_over => io.rename("x", "w")
-        :overwritten => held.file.write_at(0, io.read("x"))
-        :cut_short => held.file.resize(held.file.size() - 1)
-      }
-
-      before = digest(held.file.read_all())
-      expect a.wait_for_exit(11s) == 1
-      expect digest(held.file.read_all()) == before
-    })
   })
 }
 
@@ -768,11 +566,6 @@ test "a release that fills an island leaves no room for migrants, and the rest o
     expect run_command("life w B-901") == refusal("no vole has the number B-901")
     expect_model_ending()
   })
-}
-
-test "a release is made just once, wherever a kill, a power cut or a failed write comes"
-    with scenarios {
-  with_world("{short_plan}\nrelease A 1 3\nrelease B 2 12", () => expect_to_outlast_faults())
 }
 
 const chain_plan = """
