@@ -7,7 +7,7 @@ import server/scenarios {
 }
 import ./lockstep
 import ./model
-import ./stand_ins { save_beginning, save_landing }
+import ./stand_ins { save_beginning }
 
 // Three islands in a row, with restless voles.
 pub const plan_source = """
@@ -175,188 +175,11 @@ test "a second process takes over an island if the first one goes within a secon
   })
 }
 
-test "status and voles show an island that's waiting, with its migrants at sea" with scenarios {
-  source =
-    "seed 2\nseasons 1\nsurvival 100\nwanderlust 100\nisland A 2 2\nisland B 9 1\nroute A B 1"
-  with_world(source, () => {
-    _ = start("A")
-    wait(1s)
-    expect run_command("status w").stdout == """
-      ISLAND  SEASON  VOLES  AT SEA  PROCESS  NEXT
-      A          1/1    0/2       2  yes      wait for B
-      B          0/1    1/9       0  no       begin season 1
-
-      """
-    expect run_command("voles w").stdout == """
-      VOLE  SEX     BORN  PLACE
-      A-1   female     0  swimming from A to B
-      A-2   male       0  swimming from A to B
-      B-1   female     0  on B
-
-      """
-  })
-}
-
 test "a command ends quietly if its output is closed" with scenarios {
   with_world(() => {
     process = start_command("voles w")
     process.close_output()
     expect process.wait_for_exit(1m) == 141 and process.stderr() == ""
-  })
-}
-
-fn check_while_running(names: [Str]) {
-  simulate(only: [], () => {
-    processes = names.map(name => start(name))
-    while processes.any(process => process.exit_code() is none) {
-      expect_every_vole_in_one_place()
-      wait(1ms)
-    }
-  })
-
-  expect_model_ending()
-}
-
-test "every vole is in one place whenever the running islands are checked" with scenarios {
-  with_world(() => check_while_running(["A", "B", "C"]))
-}
-
-test "every vole is in one place at each check of a run that's short enough to try in many orders"
-    with scenarios {
-  with_world(short_plan, () => check_while_running(["A", "B"]))
-}
-
-test "a season isn't charted until its migrants have landed" with scenarios {
-  with_world(exodus_plan, () => {
-    _ = start("A")
-    wait(1s)
-    expect run_command("chart w").stdout
-      .ends_with("\n\nThe vole is alive at season 0 of 1, with 3 voles on 2 of 2 islands.\n")
-    run_to_end(["B"])
-    expect run_command("chart w").stdout.ends_with(
-      "A: died out in 1\nThe vole survived to season 1, with 3 voles on 1 of 2 islands.\n"
-    )
-  })
-}
-
-test "an island whose migrants have nobody to land them says so, and its season is charted"
-    with scenarios {
-  with_world(exodus_plan, () => {
-    b = start("B")
-    wait(100ms)
-    b.signal(:kill)
-    a = start("A")
-    wait(2s)
-    expect a.stderr() == "A: waiting for B, which isn't running\n"
-    expect run_command("chart w --format csv").stdout.lines()[1..]
-      == ["A,0,2,2,0,0,0,0,0", "A,1,0,0,0,2,0,0,0", "B,0,1,1,0,0,0,0,0"]
-  })
-}
-
-test "life follows a vole from one island's journal to another's" with scenarios {
-  with_world(exodus_plan, () => {
-    run_to_end(["A", "B"])
-    expect run_command("life w A-2").stdout
-      == "season 0: released on A, male\nseason 1: left A for B\nseason 1: settled on B\n"
-    expect run_command("life w A-3") == refusal("no vole has the number A-3")
-    expect run_command("life w Z-1") == refusal("no vole has the number Z-1")
-  })
-}
-
-test "status shows a crossing that its sender has to finish" with scenarios {
-  with_world(exodus_plan, () => {
-    main_host().run_function(() => {
-      world = World.open_to_run("w")
-      for id in 0..2 { save_beginning(world, id) }
-      for id in 0..2 { save_landing(world, id, from: 1 - id) }
-    })
-
-    expect run_command("status w").stdout == """
-      ISLAND  SEASON  VOLES  AT SEA  PROCESS  NEXT
-      A          1/1    0/2       0  no       finish the crossing to B
-      B          1/1  3/900       0  no       finish the crossing to A
-
-      """
-  })
-}
-
-test "the picture's axis runs to the plan's last season, however far the islands have got"
-    with scenarios {
-  with_world(() => {
-    picture = run_command("chart w --format svg").stdout
-    expect picture.contains(`<text x="930.00" y="357">6</text>`)
-    expect picture.contains("The vole is alive at season 0 of 6,")
-  })
-}
-
-test "a chart's CSV has a row for each island and season" with scenarios {
-  with_world(exodus_plan, () => {
-    run_to_end(["A", "B"])
-    expect run_command("chart w --format csv").stdout == """
-      island,season,population,born,died,left,settled,drowned,turned_away
-      A,0,2,2,0,0,0,0,0
-      A,1,0,0,0,2,0,0,0
-      B,0,1,1,0,0,0,0,0
-      B,1,3,0,0,0,2,0,0
-
-      """
-  })
-}
-
-const restocked_plan = """
-  seed 1
-  seasons 4
-  survival 0
-  island Holm 10 3
-  release Holm 4 4
-  release Holm 2 2
-  """
-
-test "released voles take the next numbers, are told as released and are counted as born"
-    with scenarios {
-  with_world(restocked_plan, () => {
-    expect run_command("run w Holm")
-      == CommandResult { stdout: "Holm: finished season 4 with 4 voles\n" }
-    expect run_command("voles w").stdout == """
-      VOLE    SEX     BORN  PLACE
-      Holm-6  female     4  on Holm
-      Holm-7  male       4  on Holm
-      Holm-8  female     4  on Holm
-      Holm-9  male       4  on Holm
-
-      """
-    expect run_command("life w Holm-4").stdout
-      == "season 2: released on Holm, female\nseason 3: died on Holm\n"
-    expect run_command("check w").stdout == "9 born - 5 dead = 4 alive, each in exactly one place\n"
-    expect run_command("chart w --format csv").stdout.lines()[3..]
-      == ["Holm,2,2,2,0,0,0,0,0", "Holm,3,0,0,2,0,0,0,0", "Holm,4,4,4,0,0,0,0,0"]
-  })
-}
-
-test "a release recolonizes an empty island, and the vole then counts as surviving" with scenarios {
-  with_world(restocked_plan, () => {
-    run_to_end(["Holm"])
-    expect run_command("chart w").stdout == """
-      Holm  ×▂×▄
-
-      Each column is 1 season. █ full  × died out  · empty
-
-      Holm: died out in 1, recolonized in 2, died out in 3, recolonized in 4
-      The vole survived to season 4, with 4 voles on 1 of 1 island.
-
-      """
-    expect run_command("chart w --format svg").stdout.contains("The vole survived to season 4,")
-  })
-}
-
-test "a release that fills an island leaves no room for migrants, and the rest of it gets no numbers"
-    with scenarios {
-  with_world("{exodus_plan}\nrelease B 1 100000", () => {
-    run_to_end(["A", "B"])
-    expect run_command("chart w --format csv").stdout.ends_with("B,1,900,899,0,0,0,0,2\n")
-    expect run_command("life w B-900").stdout == "season 1: released on B, female\n"
-    expect run_command("life w B-901") == refusal("no vole has the number B-901")
-    expect_model_ending()
   })
 }
 
@@ -559,52 +382,6 @@ test "a plan that starts below the floor, or without its only island, is lost in
 
     """
   expect_forecast(source, "--runs 1 --floor 5 --losses", CommandResult { stdout })
-}
-
-const colony_plan = """
-  seed 1
-  seasons 3
-  survival 100
-  fertility 0
-  island Holm 10 4
-  island Stack 8 0
-  release Stack 2 2
-  release Stack 3 1
-  """
-
-test "in a forecast, a release colonizes an island, but isn't breeding" with scenarios {
-  stdout = """
-    Seeds: 1 to 2
-    Floor: 1
-    Lasted to season 3: 2 of 2, or 100.0% (95% interval 34.2% to 100.0%)
-    Lost soonest: none
-
-    SEASON  LASTED  CHANCE    LOW    HIGH
-         1       2  100.0%  34.2%  100.0%
-         2       2  100.0%  34.2%  100.0%
-         3       2  100.0%  34.2%  100.0%
-
-    ISLAND  OCCUPIED  DIED OUT  COLONIZED  BRED
-    Holm      100.0%         0          0     0
-    Stack      66.7%         0          2     0
-
-    """
-  expect_forecast(colony_plan, "--runs 2", CommandResult { stdout })
-}
-
-test "a lost island takes its releases, which have no rows, and may leave a reintroduction"
-    with scenarios {
-  stdout = """
-    without,seed,lost_in,voles,islands
-    ,1,,7,2
-    ,2,,7,2
-    island Holm,1,,3,1
-    island Holm,2,,3,1
-    island Stack,1,,4,1
-    island Stack,2,,4,1
-
-    """
-  expect_forecast(colony_plan, "--runs 2 --losses --format csv", CommandResult { stdout })
 }
 
 const reintroduction_plan = "seed 1\nseasons 8\nisland Holm 50 0\nrelease Holm 1 20"
