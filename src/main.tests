@@ -1,4 +1,5 @@
-// These tests run the real main on a simulated machine.
+// These tests run the real main on a simulated machine. Here are those of `new` and `run`, and the
+// plans and helpers that end_to_end/ shares. That folder has a file for each other subject.
 import codec
 import sha256
 import server/scenarios {

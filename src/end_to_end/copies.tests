@@ -15,8 +15,15 @@ import ../snapshot { Snapshot }
 import ../stand_ins { save_beginning }
 import ../world { World }
 
-// Before this file operation, an island has yet to read its plan, and would just run the copy.
+// The tests make the copy before each of a command's file operations in turn, from 1 or from
+// `after_opening`. Before then, an island has yet to read its plan, and would just run the copy.
 const after_opening = 7
+
+// They go on until the command has nothing left to spoil. Each test checks that it got so far, so
+// raise these if a command comes to need more operations.
+const after_crossing = 50   // A has made its one crossing, and only waits.
+const after_last_save = 60  // In an older world, B has gone as far as it can without A.
+const after_exit = 60       // A reader, or an island with no neighbors, has ended.
 
 // Pauses a command before one of its file operations, copies the world "x" over "w", and lets it go
 // on for a while. Also returns whether it got as far as that operation.
@@ -102,13 +109,13 @@ test "an island doesn't carry its seed into another world that's copied over its
 test "a world that's copied over a paused island tells its own story, or is refused"
     with scenarios {
   source = "seed 1\nseasons 2\nstorms 0\nisland A 200 100"
-  operation = each(after_opening..=60)
+  operation = each(after_opening..=after_exit)
   with_world(source, () => {
     write_file("other", source.replace("seed 1", "seed 2"))
     expect run_command("new other x") == CommandResult {}
     (_, was_copied) = copy_during("run w A", operation)
     if not was_copied { return }
-    expect operation < 60  // So none is left out.
+    expect operation < after_exit  // So none is left out.
     expect_readers_to_see_copy_or_refuse()
     expect_runs_to_see_copy_or_refuse(["A"])
   })
@@ -118,7 +125,7 @@ test "any world that's copied in during a crossing tells its own story or is ref
     with scenarios {
   set_time_limit(120s)
   (kinship, is_finished, operation) =
-    (each(Kinship.all), each(false, true), each(after_opening..=50))
+    (each(Kinship.all), each(false, true), each(after_opening..=after_crossing))
   source = plan_source.replace("seasons 6", "seasons 1")
   names: List<Str> = ["A", "B", "C"]
   with_world(source, () => {
@@ -127,7 +134,7 @@ test "any world that's copied in during a crossing tells its own story or is ref
     expect copy_during("run w A", operation).1
 
     // The crossing is over by then, so none of its operations is left out.
-    if operation == 50 and kinship is not :same_plan {
+    if operation == after_crossing and kinship is not :same_plan {
       expect read_file_bytes("w") == read_file_bytes("x")
     }
 
@@ -142,10 +149,11 @@ test "any world that's copied in during a crossing tells its own story or is ref
 }
 
 test "an older world that's copied over another tells its own story, or is refused" with scenarios {
-  operation = each(after_opening..=60)
+  operation = each(after_opening..=after_last_save)
   with_files([("w", samples.second_format_world())], () => {
     write_file("x", samples.first_format_world())
     expect copy_during("run w B", operation).0.exit_code() == 1
+    if operation == after_last_save { expect read_file_bytes("w") == read_file_bytes("x") }
     expect_readers_to_see_copy_or_refuse()
     expect_runs_to_see_copy_or_refuse(["A", "B"])
   })
@@ -153,13 +161,13 @@ test "an older world that's copied over another tells its own story, or is refus
 
 test "a reader whose world is replaced answers for one of the two, or refuses" with scenarios {
   set_time_limit(120s)
-  (command, operation) = (each("voles w", "chart w --format csv"), each(1..=60))
+  (command, operation) = (each("voles w", "chart w --format csv"), each(1..=after_exit))
   with_world(short_plan, () => {
     run_to_end(["A", "B"])
     make_other_world(short_plan.replace("B", "Z"), :other_seed, ["A", "Z"])
     answers = [run_command(command).stdout, run_command(command.replace(" w", " x")).stdout]
     (reader, was_copied) = copy_during(command, operation)
-    expect operation < 60 or not was_copied
+    expect operation < after_exit or not was_copied
     expect reader.exit_code() == 1 or (reader.exit_code() == 0 and answers.has(reader.stdout()))
   })
 }
