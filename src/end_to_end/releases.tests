@@ -61,6 +61,48 @@ test "a release that fills an island leaves no room for migrants, and the rest o
   })
 }
 
+test "a release is cut short in silence, and counts for its own island while another has yet to run"
+    with scenarios {
+  sites = "island Holm 5 4\nisland Stack 8 0\nrelease Holm 2 40"
+  with_world("seed 1\nseasons 3\nsurvival 100\nfertility 0\n{sites}", () => {
+    stdout = """
+      Holm: season 1 (spring) ends with 4 voles
+      Holm: season 2 (summer) ends with 5 voles
+      Holm: season 3 (autumn) ends with 5 voles
+      Holm: finished season 3 with 5 voles
+
+      """
+    expect run_command("run w Holm -v") == CommandResult { stdout }
+    expect run_command("new plan w") == refusal("w: it already exists")
+    expect run_command("status w").stdout == """
+      ISLAND  SEASON  VOLES  AT SEA  PROCESS  NEXT
+      Holm       3/3    5/5       0  no       finished
+      Stack      0/3    0/8       0  no       begin season 1
+
+      """
+    expect run_command("check w").stdout == "5 born - 0 dead = 5 alive, each in exactly one place\n"
+    expect run_command("chart w --format csv").stdout == """
+      island,season,population,born,died,left,settled,drowned,turned_away
+      Holm,0,4,4,0,0,0,0,0
+      Holm,1,4,0,0,0,0,0,0
+      Holm,2,5,1,0,0,0,0,0
+      Holm,3,5,0,0,0,0,0,0
+      Stack,0,0,0,0,0,0,0,0
+
+      """
+    expect run_command("chart w").stdout == """
+      Holm   ▇██
+      Stack
+
+      Each column is 1 season. █ full  × died out  · empty
+
+      The vole is alive at season 0 of 3, with 4 voles on 1 of 2 islands.
+
+      """
+    expect run_command("life w Holm-6") == refusal("no vole has the number Holm-6")
+  })
+}
+
 const colony_plan = """
   seed 1
   seasons 3
