@@ -1,26 +1,48 @@
 # Islands in one file
 
-Can a chain of islands keep a rare vole alive? This Linux program simulates individually numbered
-voles, season by season. Each island is its own process, and they trade migrants through one shared
-file under byte-range locks. Pause or kill any of them: the same seed still tells the same story.
+Can a chain of islands keep a rare vole alive? This Linux program helps an ecologist to find out. You
+describe the islands and the distances between them in a plan, and it simulates individually numbered
+voles, season by season.
+
+Each island is run by its own process. The processes trade migrants through one shared file, called a
+world, under byte-range locks. You can pause or kill any of them, and the same seed still tells the same
+story. [What's proved](#whats-proved) and [what's only tested](#whats-only-tested) are at the end.
 
 ## Running it
 
-Build it with `stet release -o out/islands`. Then:
+From this folder, build the program, make a world from the example's plan, run its six islands and chart
+what happened:
 
+    stet release -o out/islands
     out/islands new examples/chain.txt chain.world
     for island in Hamar Linga Holm Skerry Stack Farray; do
-      out/islands run chain.world $island --pace 100ms &
+      out/islands run chain.world $island &
     done
-    out/islands status chain.world
     wait
     out/islands chart chain.world
+
+The build takes a few minutes, since it runs the proofs and the tests. Each island then prints a line
+such as `Holm: finished season 160 with 21 voles`. The chart has a row for each island, and ends like this:
+
+    Farray: died out in 14, recolonized in 66, died out in 68, recolonized in 75, died out in 76, recolonized in 82
+    The vole survived to season 160, with 99 voles on 6 of 6 islands.
+
+You can also save the chart as a picture, follow one vole, and account for them all:
+
     out/islands chart chain.world --format svg > chain.svg
     out/islands life chain.world Holm-30
     out/islands check chain.world
 
-Pause an island with `kill -STOP` and `kill -CONT`, or kill it in any way and `run` it again. After a
-second, its neighbors print a line such as `Holm: waiting for Skerry, which isn't running`.
+The last two commands print this:
+
+    season 2: born on Holm, female
+    season 3: left Holm for Skerry
+    season 3: found no room on Skerry, and died
+    10468 born - 10369 dead = 99 alive, each in exactly one place
+
+To watch a new world as it runs, add `--pace 100ms` to each `run`, and call `status` meanwhile. Pause an
+island with `kill -STOP` and `kill -CONT`, or kill it in any way and `run` it again. After a second, its
+neighbors print a line such as `Holm: waiting for Skerry, which isn't running`.
 
 | Command | What it does |
 |-|-|
@@ -74,6 +96,13 @@ those that follow it. It needs no world, writes no file, and uses every core. Th
 
     out/islands forecast examples/chain.txt --runs 1000 --floor 50 --losses
 
+Its report begins like this, and goes on to tables of the seasons, the islands and the losses:
+
+    Seeds: 7 to 1006
+    Floor: 50
+    Lasted to season 160: 476 of 1000, or 47.6% (95% interval 44.5% to 50.7%)
+    Lost soonest: seed 409, in season 4
+
 | Option | Meaning | Default |
 |-|-|-|
 | `--runs N` | How many seeds to play, up to 100,000 | 100 |
@@ -115,7 +144,11 @@ To replay a run as a world, put its seed in a copy of the plan:
 For a run with a loss, also delete that line from the copy, and an island's routes and releases with
 it. Leave the other lines in their order, since an island's dice go by its place in the plan.
 
-## Copying over a world
+## Copying a world
+
+The file is sparse: `ls` shows room for the worst case, and `du` what's used. Only copy it while no island
+is running or all are paused. Otherwise two neighbors may disagree about their crossings in the copy, and
+it's then refused as damaged. Every command refuses a file that has been cut short.
 
 End every island's process before you copy anything over its world. Pausing isn't enough, since an
 island may still finish its step in the copy. If it does, each command either answers as it would for
@@ -150,59 +183,62 @@ land a neighbor's migrants, an island locks both regions, the lower first. One w
 region decides the crossing, and a second clears the sender's list. If the process dies in between,
 that list no longer counts, and the sender clears it itself (src/island.stet).
 
-Each state and journal entry is sealed with a digest of its world's plan (src/seal.stet), and each state
-names the one before it. That's how a stray write is told from one that was cut short.
+Each state and journal entry is sealed with a digest of its world's plan, and each state names the one
+before it. That's how a stray write is told from one that was cut short (src/identity.stet).
 
-A command that only reads looks for a lull between saves, and only stops the islands if it finds none
-for a quarter of a second (src/snapshot.stet). So `status` can be polled. slow/polling.sh times that.
+An island that can't go on sleeps and tries again (src/waiting.stet), so it's free to say whom it's
+waiting for (src/wait_reasons.stet).
 
-The file is sparse: `ls` shows room for the worst case, and `du` what's used. Only copy it
-while no island is running or all are paused, or the copy may be refused as damaged.
+A command that only reads takes no lock, and looks for a lull between saves. If it finds none for a
+quarter of a second, it keeps the islands out while it copies their states (src/snapshot.stet). So
+`status` can be polled. slow/polling.sh times that.
 
 ## What's proved
 
-For all the islands together, after any number of saves in any order, and so also when a process
-has died halfway through a crossing (src/runs.stet). A release counts as a birth here:
+`stet prove --thorough` proves these for every plan and seed. Each proof stops somewhere, and the next
+section says where, under the same headings.
+
+**All the islands together.** These hold after any number of saves in any order, and so also when a
+process has died halfway through a crossing (src/runs.stet). They assume that a load returns the latest
+save, and that nothing else writes to the file. A release counts as a birth here.
 
 - A vole that has been born and hasn't died is in exactly one place, and any other is in none. No
   two voles, living or dead, share a number. No island is over its room.
 - Until every island has finished, at least one has a step that it needn't wait for. Islands never
   wait for each other's progress in a ring, or for an island that has finished.
 - The list behind `voles` and `check` has each living vole once, at its place, and no other.
+- `new` and `run` make only the saves that these rules cover, given the states that they load
+  (src/moves.stet).
 
-`new` and `run` are proved to make only the saves that those rules cover (src/moves.stet), given the
-states that they load. The proof stops at the file: that a load returns the latest save, that a save
-which is cut short has no effect, and that the kernel's locks keep other islands out are only tested.
-
-It also assumes that nothing else writes to the file. What happens if something does is only tested.
-
-For locking, saving and reading:
+**Locking, saving and reading**
 
 - A running island only saves a region that it has locked. A step locks at most two regions, its own
   and one other, the lower first. It keeps neither if it can't get both, or once it's over.
 - In a crossing, the sender's list is only cleared after the receiver's change has been saved.
-- A save writes its journal entry, then syncs, and then writes its state. Each write stays inside
-  its own part of its island's region, and no two regions overlap. An island syncs before it exits
-  as finished.
-- A command that only reads starts again if any state's size or checksum changed while it read. That
-  it therefore sees all the islands at one moment is only tested.
+- A save writes its journal entry, then syncs, and then writes its state. No two regions overlap. An
+  island syncs before it exits as finished.
+- Each write stays inside its own part of its island's region. That's checked on every write, and the
+  island stops if a state or a journal entry doesn't fit.
+- A command that only reads starts again if any state's size or checksum changed while it read.
 - Such a command refuses a file in which two neighbors disagree about their crossings, and no run
-  leaves them like that. That a spoiled file which it accepts still has every vole is only tested.
+  leaves them like that.
 
-For one season on one island (src/ecology.stet):
+**Waiting**
+
+- Whoever holds the locks, the reasons that are chosen for a wait include each neighbor that was found to
+  be missing, and call no other island missing.
+
+**One season on one island** (src/ecology.stet)
 
 - No vole is left alive eight seasons after the season recorded for its birth.
 - Pups never come in winter, need a male at the start of the season, and number at most five for each
-  female then. That their parents survive the season's deaths is only tested.
+  female then.
 - A release puts out as many voles as the plan asks for, or fewer only if they fill the island. There
   are none in a season without a release. They're newborn, female and male by turns, numbered after
   the season's pups, and none of them leaves in that season.
 - Each island, season and landing has a different number from which to draw its dice.
 
-That each island applies these rules with the right season and the right dice, and records the right
-season for a pup's birth, is only tested.
-
-For a chart:
+**Charts**
 
 - Each journal entry has the island's season and population after that step. A chart takes a season's
   population from the last entry that it has read for it.
@@ -210,44 +246,74 @@ For a chart:
 - The vole only counts as having died out everywhere if every island is empty in the latest season.
   It died out in the first season of that unbroken stretch without voles.
 
-Reading the journals, finding the latest season that every island has finished, and putting the verdict
-into words are only tested.
-
-For a forecast:
+**Forecasts**
 
 - With the same plan and seeds, the number of runs that lasted never rises with a later season or a
   higher floor.
 - Each seed is played once, and its run is lost in the first season that counts in which the voles are
   below the floor. Of the runs that were lost soonest, the one with the lowest seed is picked.
 - A chance is rounded with halves up, lies within its interval, and only shows as 0.0% for none and
-  100.0% for all. That the interval is Wilson's is only tested.
-- Once it has read the plan, it opens no file.
+  100.0% for all.
+- Once it has read the plan, a forecast opens no file.
 
-Counting the voles, finding the season from which the floor counts, playing each loss with the same
-seeds and floor, and putting the numbers in the right places in the text and the CSV are only tested.
+**Plans**
 
-The rest is only tested:
+- The parser allows two islands one route at most.
 
-- That a forecast's run, with or without a loss, tells the story that the islands' processes do. It
-  takes their own steps, in one fixed order (src/lockstep.stet). Tests compare it with the plain model
-  and with simulated and real processes, a loss with the plan's text less those lines, and the table
-  of islands with the chart's extinctions and colonizations.
-- That whole runs end, and that a seed tells the same story every time. Tests compare runs with a
-  plain model in one process, which shares no logic with the program. They try random schedules, a
+## What's only tested
+
+`stet test --thorough --scripts` runs the tests. Each module's are beside it. Those in src/main.tests and
+src/end_to_end/ run whole commands on a simulated machine, and the scripts in test/ run real processes.
+Anything that isn't listed above is at most tested, and these are the main such things.
+
+**All the islands together**
+
+- Whole runs end, and a seed tells the same story every time. Tests compare runs with a plain model in
+  one process, which shares no logic with the program (src/model.tests). They try random schedules, a
   simulated kill, power cut or failed write at each file operation, and real processes under SIGKILL
-  and SIGSTOP. One seed's story and one new world's bytes are pinned to the file's signature.
-- That a release changes nothing in an earlier season, by playing random plans with and without one.
-- That a plan with no release tells the story that it always did, by the pinned seed, and that older
-  worlds open and run on, by one of each format that an earlier build left half run.
-- That a copy over a running world tells its own story or is refused, by copying at each file operation
-  of a crossing and of a reader, and with real processes.
-- That readers are prompt, and leave the islands free most of the time.
-- That a region has room for the worst case, even beside a much larger island or with releases.
-- The file's format and its recovery, which bytes a lock covers, and the messages about waiting.
-- That a file which is cut short is refused, and that an island stops if it loses its file. It may
-  finish a save first.
-- The population model's rates, the reports, the drawing of the charts, and the plan's parser, apart
-  from a proof that it allows two islands one route at most.
+  and SIGSTOP.
+- A seed tells the story that it did in earlier builds, and older worlds open and run on. Tests pin one
+  seed's story and one new world's bytes, and finish a half-run world of each older format.
+- A release changes nothing in an earlier season. Tests play random plans with and without one.
 
-That a state or a journal entry fits its part of the file is checked on every write, and the island
-stops if it doesn't.
+**Locking, saving and reading**
+
+- A load returns the latest save, and a save that's cut short has no effect.
+- A lock covers the right bytes, and the kernel's locks keep other islands out.
+- A region has room for the worst case, even beside a much larger island or with releases.
+- A reader sees all the islands at one moment, is prompt, and leaves them free most of the time.
+- A spoiled file that a reader accepts still has every vole, and a file that's cut short is refused.
+- An island stops if it loses its file, though it may finish a save first.
+- A world that's copied over a running one tells its own story or is refused. Tests copy at each file
+  operation of a crossing and of a reader, and over real processes.
+
+**Waiting**
+
+- An island finds the neighbors that are missing and the holder of a lock. It gives the right main reason,
+  at the right time and in the right words.
+
+**One season on one island**
+
+- Voles die, breed, leave and settle at the rates that the plan gives.
+- A pup's parents survive the season's deaths.
+- Each island applies the proved rules with the right season and the right dice, and records the right
+  season for a pup's birth.
+
+**Charts**
+
+- A chart reads the journals rightly, and finds the latest season that every island has finished.
+- The verdict, the drawings and the other commands' reports show what was found.
+
+**Forecasts**
+
+- A run, with or without a loss, tells the story that the islands' processes do. It takes their own steps,
+  in one fixed order (src/lockstep.stet). Tests compare it with the plain model and with simulated and
+  real processes, a loss with the plan's text less those lines, and the table of islands with the chart's
+  extinctions and colonizations.
+- A forecast counts the voles rightly, finds the season from which the floor counts, and plays each loss
+  with the same seeds and floor.
+- The interval is Wilson's, and each number is in the right place in the text and the CSV.
+
+**Plans**
+
+- The parser reads each line as described above, and refuses a bad one.
