@@ -21,7 +21,7 @@ what happened:
     wait
     out/islands chart chain.world
 
-The build takes a few minutes, since it runs the proofs and the tests. Each island then prints a line
+The build can take a few minutes, since it runs the proofs and the tests. Each island then prints a line
 such as `Holm: finished season 160 with 21 voles`. The chart has a row for each island, and ends like this:
 
     Farray: died out in 14, recolonized in 66, died out in 68, recolonized in 75, died out in 76, recolonized in 82
@@ -301,7 +301,7 @@ Anything that isn't listed above is at most tested, and these are the main such 
 
 **Charts**
 
-- A chart reads the journals rightly, and finds the latest season that every island has finished.
+- A chart reads the journals correctly, and finds the latest season that every island has finished.
 - The verdict, the drawings and the other commands' reports show what was found.
 
 **Forecasts**
@@ -310,7 +310,7 @@ Anything that isn't listed above is at most tested, and these are the main such 
   in one fixed order (src/lockstep.stet). Tests compare it with the plain model and with simulated and
   real processes, a loss with the plan's text less those lines, and the table of islands with the chart's
   extinctions and colonizations.
-- A forecast counts the voles rightly, finds the season from which the floor counts, and plays each loss
+- A forecast counts the voles correctly, finds the season from which the floor counts, and plays each loss
   with the same seeds and floor.
 - The interval is Wilson's, and each number is in the right place in the text and the CSV.
 
